@@ -1,0 +1,63 @@
+// Gower's formula: the weighted mean of the similarities of the fields that could be compared.
+
+// How alike two values are, from 0 for nothing alike to 1 for the same.
+pub type Similarity = F64 where 0.0 <= it <= 1.0
+
+// Which record of a pair lacks a value.
+pub type Side = target | other | both
+
+// What came of comparing one field of two records.
+pub type Finding = compared(Similarity) | missing(Side)
+
+// One field's share of the formula.
+pub data Term { weight: u32, finding: Finding }
+
+// The sums over a pair's fields. Weights are whole numbers so that their sums are exact, and a pair
+// that's right at the minimum coverage can't fall under it by rounding.
+pub data Tally { total_weight: Int, compared_weight: Int, agreement: F64 }
+
+pub fn Term.compared_weight(self) -> u32 {
+  if @finding is :compared(_) { @weight } else { 0 }
+}
+
+pub fn Term.agreement(self) -> F64 {
+  if @finding is :compared(similarity) { F64(@weight) * similarity } else { 0.0 }
+}
+
+pub fn Tally.of(terms: [Term]) -> Tally {
+  claim result.total_weight == terms.sum(term => Int(term.weight))
+  claim result.compared_weight
+    == terms.sum(term => if term.finding is :compared(_) { Int(term.weight) } else { 0 })
+
+  // The prover allows for the worst rounding in each addition, so it can't see this.
+  tested claim 0.0 <= result.agreement <= F64(result.compared_weight)
+
+  var tally = Tally { total_weight: 0, compared_weight: 0, agreement: 0.0 }
+  for term in terms {
+    tally.total_weight += term.weight
+    tally.compared_weight += term.compared_weight()
+    tally.agreement += term.agreement()
+  }
+
+  tally
+}
+
+// The share of the total weight that could be compared.
+pub fn Tally.coverage(self) -> F64 {
+  if @compared_weight == 0 { 0.0 } else { F64(@compared_weight) / F64(@total_weight) }
+}
+
+// Returns none if the pair is incomparable. A pair with nothing in common always is, even if the
+// minimum is 0.
+pub fn Tally.score(self, min_coverage: F64) -> F64? {
+  claim (result is not none) == (@compared_weight > 0 and @coverage() >= min_coverage)
+
+  if @compared_weight > 0 and @coverage() >= min_coverage {
+    @agreement / F64(@compared_weight)
+  } else {
+    none
+  }
+}
+
+// How much of the score is due to one of the terms, for a pair that has a score.
+pub fn Tally.contribution(self, term: Term) -> F64 { term.agreement() / F64(@compared_weight) }
