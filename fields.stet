@@ -7,18 +7,40 @@ part of likeness
 // and a field of weight 0 is shown in results but doesn't count.
 pub type Field<R> { pub readonly name: Text, pub readonly weight: u32, kind: Kind<R> }
 
-type Kind<R> = category(fn(R) -> Text?)
+// A number's Span is none until the field is fitted.
+type Kind<R> = number(fn(R) -> F64?, Span?) | category(fn(R) -> Text?)
 
 // A value that was read from a record.
-type Value = category(Text)
+type Value = number(Finite) | category(Text)
+
+// A measurement in any units, such as an area or a price. Similarity falls evenly from 1 for equal
+// numbers to 0 for numbers that differ by the field's Span or more. NaN and infinity are refused.
+pub fn Field.number(take name: Text, take extract: fn(R) -> F64?, weight: u32 = 1) -> Field<R> {
+  Field { name, weight, kind: :number(extract, none) }
+}
 
 // A label that's either the same or different, such as a color. An empty text is missing.
 pub fn Field.category(take name: Text, take extract: fn(R) -> Text?, weight: u32 = 1) -> Field<R> {
   Field { name, weight, kind: :category(extract) }
 }
 
-fn Field.value_in(self, record: R) -> Value? {
+fn Field.fitted(self, reference: [R]) -> Field<R> {
+  :number(extract, _) = @kind else return self
+  var numbers = List<Finite>()
+  for position, record in reference {
+    if extract(record) is some(number) { numbers.push(@finite(number, :reference(position))) }
+  }
+
+  Field { ..self, kind: :number(extract, Span.fit(numbers)) }
+}
+
+fn Field.finite(self, number: F64, origin: Origin) -> Finite {
+  Finite.of(number) else fail BadValue { field: @name, origin, reason: :not_finite }
+}
+
+fn Field.value_in(self, record: R, origin: Origin) -> Value? {
   match @kind {
+    :number(extract, _) => :number(@finite(try extract(record), origin))
     :category(extract) => :category(try unless_empty(extract(record)))
   }
 }
@@ -41,6 +63,9 @@ fn Field.term(self, target: Value?, other: Value?) -> Term {
 
 fn Field.compare(self, target: Value, other: Value) -> Finding {
   match (@kind, target, other) {
+    (:number(_, none), _, _) => :no_scale
+    (:number(_, some(span)), :number(a), :number(b)) => :compared(span.similarity(a, b))
     (:category(_), :category(a), :category(b)) => :compared(if a == b { 1.0 } else { 0.0 })
+    else => panic("a field only compares values that it read itself")
   }
 }

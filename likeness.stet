@@ -8,10 +8,12 @@ must only panic explicitly
 part fields
 
 import ./score as gower { Tally, Term }
+import ./span as spans { Finite }
 
 pub type Similarity = gower.Similarity
 pub type Side = gower.Side
 pub type Finding = gower.Finding
+pub type Span = spans.Span
 
 // Why fields couldn't be made into a Scale. The first Text in a case is the field's name.
 pub type SetupError = no_weight | min_coverage_out_of_range | repeated_field(Text)
@@ -26,6 +28,27 @@ SetupError is Shown {
   }
 }
 
+// A record has a value that its field can't compare. Treating it as missing would hide bad data.
+pub data BadValue { field: Text, origin: Origin, reason: Reason }
+
+// Which record a value came from. A number is a position in the list that was passed in.
+pub type Origin = reference(Size) | target | other
+pub type Reason = not_finite
+
+BadValue is Shown {
+  fn text(self) -> Text {
+    record = match @origin {
+      :reference(position) => "reference record {position}"
+      :target => "the target"
+      :other => "the other record"
+    }
+
+    match @reason {
+      :not_finite => "{@field} of {record} isn't a finite number"
+    }
+  }
+}
+
 // What one field added to a score. The contribution is 0 unless the field was compared and the
 // pair has a score.
 pub data Part { field: Text, weight: u32, finding: Finding, contribution: F64 }
@@ -34,18 +57,24 @@ pub data Part { field: Text, weight: u32, finding: Finding, contribution: F64 }
 // total weight that could be compared. There's a part for each field, in the order declared.
 pub data Comparison { score: F64?, coverage: F64, parts: List<Part> }
 
-// Fields that are ready to compare records of type R.
+// Fields that have been fitted to a reference collection. It keeps none of the records.
 pub type Scale<R> { fields: List<Field<R>>, pub readonly min_coverage: F64 }
 
+// Measures each numeric field over the reference records. The other kinds need no fitting.
+//
 // A pair will be incomparable if the fields that both records have carry less than min_coverage of
 // the total weight.
-pub fn fit<R>(fields: [Field<R>], min_coverage: F64 = 0.5) -> Scale<R> fails SetupError {
+pub fn fit<R>(fields: [Field<R>], reference: [R], min_coverage: F64 = 0.5) -> Scale<R>
+    fails SetupError | BadValue {
   claim if succeeds { result.min_coverage == min_coverage }
 
-  if not (0.0 <= min_coverage <= 1.0) { fail :min_coverage_out_of_range }
-  if fields.all(field => field.weight == 0) { fail :no_weight }
-  if first_repeat(fields.map(field => field.name)) is some(name) { fail :repeated_field(name) }
-  Scale { fields: copy fields, min_coverage }
+  if not (0.0 <= min_coverage <= 1.0) { fail SetupError.min_coverage_out_of_range }
+  if fields.all(field => field.weight == 0) { fail SetupError.no_weight }
+  if first_repeat(fields.map(field => field.name)) is some(name) {
+    fail SetupError.repeated_field(name)
+  }
+
+  Scale { fields: fields.map(field => field.fitted(reference)), min_coverage }
 }
 
 fn first_repeat(names: [Text]) -> Text? {
@@ -57,9 +86,32 @@ fn first_repeat(names: [Text]) -> Text? {
   none
 }
 
-// Says how alike two records are, and why.
-pub fn Scale.compare(self, target: R, other: R) -> Comparison {
-  @explain(@fields.map(field => field.term(field.value_in(target), field.value_in(other))))
+// Returns the range that a numeric field was fitted to. It's none if no reference record had a
+// value, or if no numeric field has this name.
+pub fn Scale.span(self, name: Str) -> Span? {
+  field = try @fields.first_where(field => field.name == name)
+  if field.kind is :number(_, span) { span } else { none }
+}
+
+// Says how alike two records are, and why. They needn't be from the reference collection.
+pub fn Scale.compare(self, target: R, other: R) -> Comparison fails BadValue {
+  @explain(@terms(@values_in(target, :target), other, :other))
+}
+
+fn Scale.values_in(self, record: R, origin: Origin) -> List<Value?> {
+  @fields.map(field => field.value_in(record, origin))
+}
+
+// The target comes as its values, so that it can be read once for many comparisons.
+fn Scale.terms(self, target: [Value?], other: R, origin: Origin) -> List<Term> {
+  require target.size == @fields.size
+
+  var terms = List<Term>()
+  for at, field in @fields {
+    terms.push(field.term(target[at], field.value_in(other, origin)))
+  }
+
+  terms
 }
 
 fn Scale.explain(self, terms: [Term]) -> Comparison {

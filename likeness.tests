@@ -10,7 +10,7 @@ fn shirt_fields() -> List<Field<Shirt>> {
 const red_silk = Shirt { color: "red", cloth: "silk" }
 
 test "a comparison shows what each field contributed" {
-  comparison = fit(shirt_fields()).compare(red_silk, Shirt { color: "red", cloth: "wool" })
+  comparison = fit(shirt_fields(), []).compare(red_silk, Shirt { color: "red", cloth: "wool" })
   expect comparison.score == 0.75 and comparison.coverage == 1.0
   expect comparison.parts == [
     Part { field: "color", weight: 3, finding: :compared(1.0), contribution: 0.75 },
@@ -19,7 +19,7 @@ test "a comparison shows what each field contributed" {
 }
 
 test "a missing value lowers the coverage, and the result says who lacks it" {
-  scale = fit(shirt_fields())
+  scale = fit(shirt_fields(), [])
   red = Shirt { color: "red" }
   comparison = scale.compare(red_silk, red)
   expect comparison.score == 1.0 and comparison.coverage == 0.75
@@ -30,24 +30,25 @@ test "a missing value lowers the coverage, and the result says who lacks it" {
 test "two missing or empty values don't agree" {
   gap: Text? = each(none, some(""))
   red = Shirt { color: "red", cloth: gap }
-  comparison = fit(shirt_fields()).compare(red, Shirt { color: "blue", cloth: gap })
+  comparison = fit(shirt_fields(), []).compare(red, Shirt { color: "blue", cloth: gap })
   expect comparison.score == 0.0 and comparison.parts[1].finding == :missing(:both)
 }
 
 test "a pair that shares too little is incomparable, however well that little agrees" {
   silk = Shirt { cloth: "silk" }
-  comparison = fit(shirt_fields()).compare(red_silk, silk)
+  comparison = fit(shirt_fields(), []).compare(red_silk, silk)
   expect comparison.score is none and comparison.coverage == 0.25
   expect comparison.parts[1].finding == :compared(1.0) and comparison.parts[1].contribution == 0.0
-  expect fit(shirt_fields(), min_coverage: 0.25).compare(red_silk, silk).score == 1.0
+  expect fit(shirt_fields(), [], min_coverage: 0.25).compare(red_silk, silk).score == 1.0
 }
 
 test "a setup that makes no sense is refused" {
-  expect fit(List<Field<Shirt>>()) fails :no_weight
-  expect fit([Field.category("color", color, weight: 0)]) fails :no_weight
-  expect fit(shirt_fields() + shirt_fields()) fails :repeated_field("color")
+  expect fit(List<Field<Shirt>>(), []) fails SetupError.no_weight
+  expect fit([Field.category("color", color, weight: 0)], []) fails SetupError.no_weight
+  expect fit(shirt_fields() + shirt_fields(), []) fails SetupError.repeated_field("color")
   expect fit(
     shirt_fields(),
+    [],
     min_coverage: each(-0.1, 1.1, F64.nan()),
-  ) fails :min_coverage_out_of_range
+  ) fails SetupError.min_coverage_out_of_range
 }

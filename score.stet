@@ -6,15 +6,16 @@ pub type Similarity = F64 where 0.0 <= it <= 1.0
 // Which record of a pair lacks a value.
 pub type Side = target | other | both
 
-// What came of comparing one field of two records.
-pub type Finding = compared(Similarity) | missing(Side)
+// What came of comparing one field of two records. :no_scale is for a numeric field that no
+// reference record had, so that nothing says how large a difference is.
+pub type Finding = compared(Similarity) | missing(Side) | no_scale
 
 // One field's share of the formula.
 pub data Term { weight: u32, finding: Finding }
 
 // The sums over a pair's fields. Weights are whole numbers so that their sums are exact, and a pair
 // that's right at the minimum coverage can't fall under it by rounding.
-pub data Tally { total_weight: Int, compared_weight: Int, agreement: F64 }
+pub data Tally { total_weight: i128, compared_weight: i128, agreement: F64 }
 
 pub fn Term.compared_weight(self) -> u32 {
   if @finding is :compared(_) { @weight } else { 0 }

@@ -1,0 +1,49 @@
+// In these tests a record is just its one value.
+fn as_number(value: F64?) -> F64? { value }
+
+fn number_scale(reference: [F64?]) -> Scale<F64?> {
+  fit([Field.number("size", as_number)], reference)
+}
+
+test "a number is scaled by the reference records that have one" {
+  scale = number_scale([10.0, none, 50.0])
+  expect scale.span("size") == Span { low: 10.0, high: 50.0 } and scale.span("other") is none
+  expect scale.compare(20.0, 30.0).score == 0.75
+}
+
+test "a number that no reference record had can't be compared" {
+  comparison = number_scale([none]).compare(1.0, 1.0)
+  expect comparison.parts[0].finding == :no_scale
+  expect comparison.score is none and comparison.coverage == 0.0
+}
+
+test "a number that isn't finite is refused, and the failure says where it was" {
+  bad = each(F64.nan(), F64.infinity(), -F64.infinity())
+  expect number_scale([1.0, bad]) fails BadValue {
+    field: "size",
+    origin: :reference(1),
+    reason: :not_finite,
+  }
+
+  expect number_scale([1.0]).compare(bad, none) fails BadValue { origin: :target, .. }
+  expect number_scale([1.0]).compare(none, bad) fails BadValue { origin: :other, .. }
+}
+
+// The conversions include Celsius to Fahrenheit, and one that turns the axis around.
+test "changing the units doesn't change a score" (reference: List<i8>, first: i8, a: i8, b: i8) {
+  readings = (reference + [first]).map(tenths => F64(tenths) / 10.0)
+  (x, y) = (F64(a) / 10.0, F64(b) / 10.0)
+  expected =
+    number_scale(readings.map(reading => some(reading))).compare(x, y).score else panic("no score")
+  for (factor, offset) in [
+    (10.7639, 0.0),
+    (1.8, 32.0),
+    (-0.3, 273.15),
+    (1e-300, 0.0),
+    (1.3e307, 0.0),
+  ] {
+    scale = number_scale(readings.map(reading => some(reading * factor + offset)))
+    score = scale.compare(x * factor + offset, y * factor + offset).score
+    expect score is some(converted) and converted.is_near(expected, 1e-11)
+  }
+}

@@ -1,0 +1,81 @@
+// The scale of a numeric field. Every length here is measured from the data, so none of it depends
+// on the units.
+
+import ./score { Similarity }
+
+internal type Finite = F64 where it.is_finite()
+
+// The range of a field's ordinary values. Two numbers that are this far apart are nothing alike.
+pub data Span { low: F64, high: F64 }
+
+// How far past a quartile the span may reach, in spreads. These are Tukey's fences, as in a box
+// plot.
+const fence = 1.5
+
+// Numbers that differ by less than this share of their size differ only by rounding.
+const rounding = 8.0 * F64.epsilon()
+
+// Returns the range of the values, cut off at the fences, or none if there are no values. An
+// extreme value is moved to its fence and not dropped, so the span doesn't jump as a value crosses
+// one.
+internal fn Span.fit(take values: List<Finite>) -> Span? {
+  claim (result is none) == (old values).is_empty()
+  tested claim if result is some(span) {
+    span.low.is_finite() and span.low <= span.high and span.high.is_finite()
+  }
+
+  if values.is_empty() { return none }
+  values.sort()
+
+  // The quartiles aren't interpolated, which would let an outlier into them in a small collection.
+  last = values.size - 1
+  lower_quartile = values[values.size / 4]
+  upper_quartile = values[last - values.size / 4]
+
+  // Where most values are the same, as with the area of a pool, the quartiles say nothing about
+  // how the rest vary. For values that are all different, the quartiles' distance is the larger.
+  median = values[last / 2] / 2.0 + values[values.size / 2] / 2.0
+  spread = max(upper_quartile - lower_quartile, typical_departure(values, median))
+
+  Span {
+    low: max(values[0], lower_quartile - fence * spread),
+    high: min(values[last], upper_quartile + fence * spread),
+  }
+}
+
+// The median distance from the center of the values that aren't at it, or 0 if they all are.
+fn typical_departure(values: [Finite], center: F64) -> F64 {
+  var departures = List<F64>()
+  for value in values {
+    if not is_same(value, center) { departures.push((value - center).abs()) }
+  }
+
+  if departures.is_empty() { return 0.0 }
+  departures.sort()
+  departures[(departures.size - 1) / 2]
+}
+
+// A change of units can merge 0.3 with 0.1 + 0.2, so nothing may depend on telling them apart.
+fn is_same(a: F64, b: F64) -> Bool { (a - b).abs() <= rounding * max(a.abs(), b.abs()) }
+
+// The difference is capped and the numbers aren't, since moving them into the span would make any
+// two large ones the same.
+internal fn Span.similarity(self, a: Finite, b: Finite) -> Similarity {
+  // The reference never varied, so any real difference is a whole one.
+  if is_same(@low, @high) {
+    return if is_same(a, b) { 1.0 } else { 0.0 }
+  }
+
+  // Halving keeps the widest spans from overflowing.
+  factor = if (@high - @low).is_finite() { 1.0 } else { 0.5 }
+  gap = (a * factor - b * factor).abs()
+  width = @high * factor - @low * factor
+  if gap < width { closeness(gap, width) } else { 0.0 }
+}
+
+fn closeness(gap: F64, width: F64) -> F64 {
+  require 0.0 <= gap < width
+  claim 0.0 <= result <= 1.0
+
+  1.0 - gap / width
+}

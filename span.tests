@@ -1,0 +1,66 @@
+fn span_of(values: [F64]) -> Span {
+  Span.fit(values.map(value => Finite(value))) else panic("there are no values")
+}
+
+expect Span.fit([]) is none
+
+test "without outliers, the span is Gower's plain range" {
+  expect span_of([30.0, 10.0, 50.0, 20.0, 40.0]) == Span { low: 10.0, high: 50.0 }
+  expect span_of([2.0, 1.0]) == Span { low: 1.0, high: 2.0 }
+  expect span_of([10.0, 50.0]).similarity(20.0, 30.0) == 0.75
+}
+
+test "an outlier only pulls the span as far as its fence, however extreme it is" {
+  outlier = each(100.0, 1e9, F64.max_value())
+  expect span_of([10.0, 20.0, 30.0, 40.0, outlier]) == Span { low: 10.0, high: 70.0 }
+  expect span_of([-outlier, 20.0, 30.0, 40.0, 50.0]) == Span { low: -10.0, high: 50.0 }
+  expect span_of([10.0, 20.0, 30.0, outlier]) == Span { low: 10.0, high: 45.0 }
+}
+
+test "outliers in under a quarter of the records can't flatten the rest" (
+  bytes: List<u8>,
+  outliers: List<Finite>,
+) {
+  // These are all different, and under 256 apart.
+  ordinary = Set.of(bytes + [0, 100, 200]).map(byte => F64(byte))
+  span = span_of(ordinary + outliers.first_items(ordinary.size / 3).map(value => F64(value)))
+  expect span.high - span.low <= 4.0 * 255.0
+}
+
+test "a field that's mostly 0 is scaled by how its other values vary" {
+  expect span_of(List.filled(20, 0.0) + [20.0, 30.0, 40.0]) == Span { low: 0.0, high: 40.0 }
+  expect span_of(List.filled(20, 0.0) + [20.0, 30.0, 1e9]) == Span { low: 0.0, high: 45.0 }
+  expect span_of(List.filled(20, 0.0) + [1.0]) == Span { low: 0.0, high: 1.0 }
+}
+
+test "numbers outside the span are still told apart" {
+  span = span_of([0.0, 100.0])
+  expect span.similarity(1000.0, 1025.0) == 0.75
+  expect span.similarity(1000.0, 5000.0) == 0.0
+}
+
+test "if the reference never varied, numbers are either the same or nothing alike" {
+  span = span_of([0.3, each(0.3, 0.1 + 0.2)])
+  expect span.similarity(0.3, 0.1 + 0.2) == 1.0 and span.similarity(7.0, 7.0) == 1.0
+  expect span.similarity(0.3, 0.300001) == 0.0
+}
+
+test "rounding noise in a common value isn't taken for its spread" {
+  noisy = List.filled(10, 0.3) + List.filled(10, 0.3.nextafter(1.0))
+  expect span_of(noisy + [1.0, 2.0, 3.0]).high.is_near(2.85, 1e-12)
+}
+
+test "the largest and smallest numbers don't overflow or vanish" {
+  unit = each(F64.max_value(), F64.from_bits(2))
+  span = span_of([-unit, unit])
+  expect span.similarity(-unit, unit) == 0.0 and span.similarity(0.0, unit) == 0.5
+}
+
+test "any numbers give a similarity that's symmetric, and 1 for the same" (
+  values: List<Finite>,
+  a: Finite,
+  b: Finite,
+) {
+  span = Span.fit(values) else return
+  expect span.similarity(a, a) == 1.0 and span.similarity(a, b) == span.similarity(b, a)
+}
