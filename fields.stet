@@ -8,10 +8,13 @@ part of likeness
 pub type Field<R> { pub readonly name: Text, pub readonly weight: u32, kind: Kind<R> }
 
 // A number's Span is none until the field is fitted.
-type Kind<R> = number(fn(R) -> F64?, Span?) | category(fn(R) -> Text?)
+type Kind<R> =
+  | number(fn(R) -> F64?, Span?)
+  | category(fn(R) -> Text?)
+  | grade(fn(R) -> Text?, List<Text>)
 
 // A value that was read from a record.
-type Value = number(Finite) | category(Text)
+type Value = number(Finite) | category(Text) | grade(Size)
 
 // A measurement in any units, such as an area or a price. Similarity falls evenly from 1 for equal
 // numbers to 0 for numbers that differ by the field's Span or more. NaN and infinity are refused.
@@ -22,6 +25,25 @@ pub fn Field.number(take name: Text, take extract: fn(R) -> F64?, weight: u32 = 
 // A label that's either the same or different, such as a color. An empty text is missing.
 pub fn Field.category(take name: Text, take extract: fn(R) -> Text?, weight: u32 = 1) -> Field<R> {
   Field { name, weight, kind: :category(extract) }
+}
+
+// One of a list of grades that are in order, such as poor, fair and good. They're evenly spaced,
+// and the first and last are nothing alike. An empty text is missing, and any other that isn't in
+// the list is refused.
+pub fn Field.grade(
+  take name: Text,
+  take extract: fn(R) -> Text?,
+  take grades: List<Text>,
+  weight: u32 = 1,
+) -> Field<R> {
+  Field { name, weight, kind: :grade(extract, grades) }
+}
+
+fn Field.check(self) fails SetupError {
+  :grade(_, grades) = @kind else return
+  if grades.size < 2 { fail :too_few_grades(@name) }
+  if grades.has("") { fail :empty_grade(@name) }
+  if first_repeat(grades) is some(grade) { fail :repeated_grade(@name, grade) }
 }
 
 fn Field.fitted(self, reference: [R]) -> Field<R> {
@@ -42,6 +64,11 @@ fn Field.value_in(self, record: R, origin: Origin) -> Value? {
   match @kind {
     :number(extract, _) => :number(@finite(try extract(record), origin))
     :category(extract) => :category(try unless_empty(extract(record)))
+    :grade(extract, grades) => {
+      grade = try unless_empty(extract(record))
+      :grade(grades.find(grade)
+        else fail BadValue { field: @name, origin, reason: :unknown_grade(grade) })
+    }
   }
 }
 
@@ -66,6 +93,14 @@ fn Field.compare(self, target: Value, other: Value) -> Finding {
     (:number(_, none), _, _) => :no_scale
     (:number(_, some(span)), :number(a), :number(b)) => :compared(span.similarity(a, b))
     (:category(_), :category(a), :category(b)) => :compared(if a == b { 1.0 } else { 0.0 })
+    (:grade(_, grades), :grade(a), :grade(b)) if max(a, b) < grades.size =>
+      :compared(grade_similarity(a, b, grades.size))
     else => panic("a field only compares values that it read itself")
   }
+}
+
+fn grade_similarity(a: Size, b: Size, count: Size) -> Similarity {
+  require a < count, b < count
+
+  if a == b { 1.0 } else { gower.fraction(count - 1 - (a - b).abs(), count - 1) }
 }

@@ -1,5 +1,6 @@
 // In these tests a record is just its one value.
 fn as_number(value: F64?) -> F64? { value }
+fn as_label(value: Text?) -> Text? { value }
 
 fn number_scale(reference: [F64?]) -> Scale<F64?> {
   fit([Field.number("size", as_number)], reference)
@@ -46,4 +47,35 @@ test "changing the units doesn't change a score" (reference: List<i8>, first: i8
     score = scale.compare(x * factor + offset, y * factor + offset).score
     expect score is some(converted) and converted.is_near(expected, 1e-11)
   }
+}
+
+fn grade_scale(grades: List<Text> = ["F", "D", "C", "B", "A"]) -> Scale<Text?> {
+  fit([Field.grade("mark", as_label, grades)], [])
+}
+
+test "grades are evenly spaced, in the order that they were declared" {
+  scale = grade_scale()
+  scores = ["A", "B", "C", "D", "F"].map(grade => scale.compare("B", grade).score else -1.0)
+  expect scores == [0.75, 1.0, 0.75, 0.5, 0.25]
+  expect scale.compare("F", "A").score == 0.0
+}
+
+test "an empty grade is missing, and an unknown one is refused" {
+  expect grade_scale().compare("", "").parts[0].finding == :missing(:both)
+  expect grade_scale().compare("A", "a") fails BadValue {
+    field: "mark",
+    origin: :other,
+    reason: :unknown_grade("a"),
+  }
+}
+
+test "grades have to make a scale" {
+  expect grade_scale(["A"]) fails SetupError.too_few_grades("mark")
+  expect grade_scale(["A", ""]) fails SetupError.empty_grade("mark")
+  expect grade_scale(["A", "B", "A"]) fails SetupError.repeated_grade("mark", "A")
+}
+
+test "a failure's message names the field, the record and the value" {
+  bad = BadValue { field: "mark", origin: :target, reason: :unknown_grade("E") }
+  expect "{bad}" == `mark of the target is "E", which isn't one of its grades`
 }

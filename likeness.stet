@@ -16,7 +16,13 @@ pub type Finding = gower.Finding
 pub type Span = spans.Span
 
 // Why fields couldn't be made into a Scale. The first Text in a case is the field's name.
-pub type SetupError = no_weight | min_coverage_out_of_range | repeated_field(Text)
+pub type SetupError =
+  | no_weight
+  | min_coverage_out_of_range
+  | repeated_field(Text)
+  | too_few_grades(Text)
+  | empty_grade(Text)
+  | repeated_grade(Text, Text)
 
 SetupError is Shown {
   fn text(self) -> Text {
@@ -24,6 +30,9 @@ SetupError is Shown {
       :no_weight => "at least one field needs a weight above 0"
       :min_coverage_out_of_range => "min_coverage has to be from 0 to 1"
       :repeated_field(name) => "two fields are named {name}"
+      :too_few_grades(name) => "{name} needs at least two grades"
+      :empty_grade(name) => "{name} has an empty grade, which would be read as missing"
+      :repeated_grade(name, grade) => "{name} lists the grade {grade} twice"
     }
   }
 }
@@ -33,7 +42,7 @@ pub data BadValue { field: Text, origin: Origin, reason: Reason }
 
 // Which record a value came from. A number is a position in the list that was passed in.
 pub type Origin = reference(Size) | target | other
-pub type Reason = not_finite
+pub type Reason = not_finite | unknown_grade(Text)
 
 BadValue is Shown {
   fn text(self) -> Text {
@@ -45,6 +54,7 @@ BadValue is Shown {
 
     match @reason {
       :not_finite => "{@field} of {record} isn't a finite number"
+      :unknown_grade(grade) => "{@field} of {record} is \"{grade}\", which isn't one of its grades"
     }
   }
 }
@@ -74,6 +84,7 @@ pub fn fit<R>(fields: [Field<R>], reference: [R], min_coverage: F64 = 0.5) -> Sc
     fail SetupError.repeated_field(name)
   }
 
+  for field in fields { field.check() }
   Scale { fields: fields.map(field => field.fitted(reference)), min_coverage }
 }
 

@@ -3,6 +3,13 @@
 // How alike two values are, from 0 for nothing alike to 1 for the same.
 pub type Similarity = F64 where 0.0 <= it <= 1.0
 
+pub fn fraction(part: Int, whole: Int) -> F64 {
+  require 0 <= part <= whole, whole > 0
+  claim 0.0 <= result <= 1.0
+
+  F64(part) / F64(whole)
+}
+
 // Which record of a pair lacks a value.
 pub type Side = target | other | both
 
