@@ -12,9 +12,10 @@ type Kind<R> =
   | number(fn(R) -> F64?, Span?)
   | category(fn(R) -> Text?)
   | grade(fn(R) -> Text?, List<Text>)
+  | cycle(fn(R) -> Int?, Period)
 
 // A value that was read from a record.
-type Value = number(Finite) | category(Text) | grade(Size)
+type Value = number(Finite) | category(Text) | grade(Size) | cycle(Int)
 
 // A measurement in any units, such as an area or a price. Similarity falls evenly from 1 for equal
 // numbers to 0 for numbers that differ by the field's Span or more. NaN and infinity are refused.
@@ -37,6 +38,18 @@ pub fn Field.grade(
   weight: u32 = 1,
 ) -> Field<R> {
   Field { name, weight, kind: :grade(extract, grades) }
+}
+
+// A value that wraps around after `period` steps, such as a month or a compass bearing. Counting
+// can start anywhere, and values that are half a turn apart are nothing alike. For fractions, count
+// in finer steps, such as minutes of the day.
+pub fn Field.cycle(
+  take name: Text,
+  take extract: fn(R) -> Int?,
+  period: Period,
+  weight: u32 = 1,
+) -> Field<R> {
+  Field { name, weight, kind: :cycle(extract, period) }
 }
 
 fn Field.check(self) fails SetupError {
@@ -69,6 +82,7 @@ fn Field.value_in(self, record: R, origin: Origin) -> Value? {
       :grade(grades.find(grade)
         else fail BadValue { field: @name, origin, reason: :unknown_grade(grade) })
     }
+    :cycle(extract, _) => :cycle(try extract(record))
   }
 }
 
@@ -95,6 +109,7 @@ fn Field.compare(self, target: Value, other: Value) -> Finding {
     (:category(_), :category(a), :category(b)) => :compared(if a == b { 1.0 } else { 0.0 })
     (:grade(_, grades), :grade(a), :grade(b)) if max(a, b) < grades.size =>
       :compared(grade_similarity(a, b, grades.size))
+    (:cycle(_, period), :cycle(a), :cycle(b)) => :compared(cycle.similarity(a, b, period))
     else => panic("a field only compares values that it read itself")
   }
 }

@@ -1,6 +1,7 @@
 // In these tests a record is just its one value.
 fn as_number(value: F64?) -> F64? { value }
 fn as_label(value: Text?) -> Text? { value }
+fn as_step(value: Int?) -> Int? { value }
 
 fn number_scale(reference: [F64?]) -> Scale<F64?> {
   fit([Field.number("size", as_number)], reference)
@@ -78,4 +79,10 @@ test "grades have to make a scale" {
 test "a failure's message names the field, the record and the value" {
   bad = BadValue { field: "mark", origin: :target, reason: :unknown_grade("E") }
   expect "{bad}" == `mark of the target is "E", which isn't one of its grades`
+}
+
+test "December is as near to January as February is" {
+  scale = fit([Field.cycle("month", as_step, period: 12)], [])
+  expect scale.compare(1, 12).score == 5.0 / 6.0 and scale.compare(1, 2).score == 5.0 / 6.0
+  expect scale.compare(1, 7).score == 0.0
 }

@@ -7,6 +7,7 @@ must only panic explicitly
 
 part fields
 
+import ./cycle
 import ./score as gower { Tally, Term }
 import ./span as spans { Finite }
 
@@ -14,6 +15,7 @@ pub type Similarity = gower.Similarity
 pub type Side = gower.Side
 pub type Finding = gower.Finding
 pub type Span = spans.Span
+pub type Period = cycle.Period
 
 // Why fields couldn't be made into a Scale. The first Text in a case is the field's name.
 pub type SetupError =
