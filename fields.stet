@@ -13,9 +13,10 @@ type Kind<R> =
   | category(fn(R) -> Text?)
   | grade(fn(R) -> Text?, List<Text>)
   | cycle(fn(R) -> Int?, Period)
+  | set(fn(R) -> List<Text>?)
 
 // A value that was read from a record.
-type Value = number(Finite) | category(Text) | grade(Size) | cycle(Int)
+type Value = number(Finite) | category(Text) | grade(Size) | cycle(Int) | set(Labels)
 
 // A measurement in any units, such as an area or a price. Similarity falls evenly from 1 for equal
 // numbers to 0 for numbers that differ by the field's Span or more. NaN and infinity are refused.
@@ -52,6 +53,13 @@ pub fn Field.cycle(
   Field { name, weight, kind: :cycle(extract, period) }
 }
 
+// Any number of labels, such as tags. Similarity is the share of either record's labels that both
+// have, ignoring order, repeats and empty texts. An empty list says that the record is known to
+// have no labels, so two of those agree. Return none if they aren't known.
+pub fn Field.set(take name: Text, take extract: fn(R) -> List<Text>?, weight: u32 = 1) -> Field<R> {
+  Field { name, weight, kind: :set(extract) }
+}
+
 fn Field.check(self) fails SetupError {
   :grade(_, grades) = @kind else return
   if grades.size < 2 { fail :too_few_grades(@name) }
@@ -83,6 +91,7 @@ fn Field.value_in(self, record: R, origin: Origin) -> Value? {
         else fail BadValue { field: @name, origin, reason: :unknown_grade(grade) })
     }
     :cycle(extract, _) => :cycle(try extract(record))
+    :set(extract) => :set(Labels.of(try extract(record)))
   }
 }
 
@@ -110,6 +119,7 @@ fn Field.compare(self, target: Value, other: Value) -> Finding {
     (:grade(_, grades), :grade(a), :grade(b)) if max(a, b) < grades.size =>
       :compared(grade_similarity(a, b, grades.size))
     (:cycle(_, period), :cycle(a), :cycle(b)) => :compared(cycle.similarity(a, b, period))
+    (:set(_), :set(a), :set(b)) => :compared(a.similarity(b))
     else => panic("a field only compares values that it read itself")
   }
 }

@@ -2,6 +2,7 @@
 fn as_number(value: F64?) -> F64? { value }
 fn as_label(value: Text?) -> Text? { value }
 fn as_step(value: Int?) -> Int? { value }
+fn as_labels(value: List<Text>?) -> List<Text>? { value }
 
 fn number_scale(reference: [F64?]) -> Scale<F64?> {
   fit([Field.number("size", as_number)], reference)
@@ -85,4 +86,12 @@ test "December is as near to January as February is" {
   scale = fit([Field.cycle("month", as_step, period: 12)], [])
   expect scale.compare(1, 12).score == 5.0 / 6.0 and scale.compare(1, 2).score == 5.0 / 6.0
   expect scale.compare(1, 7).score == 0.0
+}
+
+test "a set that's known to be empty isn't a missing one" {
+  scale = fit([Field.set("tags", as_labels)], [])
+  nothing = List<Text>()
+  expect scale.compare(["a", "b"], ["b"]).score == 0.5
+  expect scale.compare(nothing, nothing).score == 1.0
+  expect scale.compare(nothing, none).score is none and scale.compare(none, none).score is none
 }

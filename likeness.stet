@@ -8,6 +8,7 @@ must only panic explicitly
 part fields
 
 import ./cycle
+import ./labels { Labels }
 import ./score as gower { Tally, Term }
 import ./span as spans { Finite }
 
