@@ -5,7 +5,7 @@ pub module
 
 must only panic explicitly
 
-part fields
+part fields, ranking
 
 import ./cycle
 import ./labels { Labels }
@@ -44,7 +44,7 @@ SetupError is Shown {
 pub data BadValue { field: Text, origin: Origin, reason: Reason }
 
 // Which record a value came from. A number is a position in the list that was passed in.
-pub type Origin = reference(Size) | target | other
+pub type Origin = reference(Size) | target | other | candidate(Size)
 pub type Reason = not_finite | unknown_grade(Text)
 
 BadValue is Shown {
@@ -53,6 +53,7 @@ BadValue is Shown {
       :reference(position) => "reference record {position}"
       :target => "the target"
       :other => "the other record"
+      :candidate(position) => "candidate {position}"
     }
 
     match @reason {
@@ -132,7 +133,7 @@ fn Scale.explain(self, terms: [Term]) -> Comparison {
   require terms.size == @fields.size
 
   tally = Tally.of(terms)
-  score = tally.score(@min_coverage)
+  score: F64? = tally.score(@min_coverage)
   parts = List.filled_by(terms.size, at => Part {
     field: @fields[at].name,
     weight: terms[at].weight,

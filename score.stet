@@ -57,11 +57,12 @@ pub fn Tally.coverage(self) -> F64 {
 
 // Returns none if the pair is incomparable. A pair with nothing in common always is, even if the
 // minimum is 0.
-pub fn Tally.score(self, min_coverage: F64) -> F64? {
+pub fn Tally.score(self, min_coverage: F64) -> Similarity? {
   claim (result is not none) == (@compared_weight > 0 and @coverage() >= min_coverage)
 
   if @compared_weight > 0 and @coverage() >= min_coverage {
-    @agreement / F64(@compared_weight)
+    Similarity.of(@agreement / F64(@compared_weight))
+      else panic("a mean is within its terms' range")
   } else {
     none
   }

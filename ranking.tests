@@ -1,0 +1,50 @@
+data Bolt { length: F64? = none, metal: Text? = none }
+
+fn length(bolt: Bolt) -> F64? { bolt.length }
+fn metal(bolt: Bolt) -> Text? { bolt.metal }
+
+const wanted = Bolt { length: 20.0, metal: "steel" }
+
+const stock: List<Bolt> = [
+  Bolt { length: 50.0, metal: "steel" },
+  Bolt { metal: "steel" },
+  Bolt { length: 20.0 },
+  Bolt { length: 10.0, metal: "brass" },
+  Bolt { length: 20.0, metal: "steel" },
+  Bolt {},
+  Bolt { length: 50.0, metal: "steel" },
+]
+
+fn bolt_scale() -> Scale<Bolt> {
+  fit([Field.number("length", length, weight: 3), Field.category("metal", metal)], stock)
+}
+
+test "the best come first, and a tie goes to the fuller record and then the earlier" {
+  matches = bolt_scale().rank(wanted, stock).matches
+  expect matches.map(found => found.position) == [4, 2, 3, 0, 6]
+  expect matches.map(found => found.score) == [1.0, 1.0, 0.5625, 0.4375, 0.4375]
+  expect matches[1].coverage == 0.75
+  expect matches[2].parts == bolt_scale().compare(wanted, stock[3]).parts
+}
+
+test "a limit keeps the best matches, and hides no incomparable candidate" {
+  limit = each(0..8)
+  ranking = bolt_scale().rank(wanted, stock, limit)
+  expect ranking.matches == bolt_scale().rank(wanted, stock).matches.first_items(limit)
+  expect ranking.incomparable
+    == [Incomparable { position: 1, coverage: 0.25 }, Incomparable { position: 5, coverage: 0.0 }]
+}
+
+test "there may be no candidates, or nothing known of the target" {
+  expect bolt_scale().rank(wanted, []) == Ranking { matches: [], incomparable: [] }
+  ranking = bolt_scale().rank(Bolt {}, stock)
+  expect ranking.matches.is_empty() and ranking.incomparable.size == stock.size
+}
+
+test "a bad candidate is refused, even if it wouldn't have been shown" {
+  expect bolt_scale().rank(wanted, [wanted, Bolt { length: F64.nan() }], limit: 1) fails BadValue {
+    field: "length",
+    origin: :candidate(1),
+    reason: :not_finite,
+  }
+}
