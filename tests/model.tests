@@ -1,0 +1,143 @@
+// Compares the package with a plain model that's written from the README, and shares no code with
+// it.
+import likeness { Field, Scale }
+
+// There are few values of each kind, so that records often agree.
+type Word = a | b | c | d
+data Item { size: i8?, color: Word?, grade: Word?, hour: i8?, tags: List<Word>? }
+type Weight = u32 where it <= 4
+type Percent = Int where 0 <= it <= 100
+
+data Setup { weights: [Weight; 5], min_percent: Percent, reference: List<Item> }
+  where weights.any(weight => weight > 0)
+
+fn size(item: Item) -> F64? { item.size.map(size => F64(size)) }
+fn color(item: Item) -> Text? { Text((try item.color).name) }
+fn grade(item: Item) -> Text? { Text((try item.grade).name) }
+fn hour(item: Item) -> Int? { Int(try item.hour) }
+fn tags(item: Item) -> List<Text>? { (try item.tags).map(tag => Text(tag.name)) }
+
+fn Setup.scale(self) -> Scale<Item> {
+  fields = [
+    Field.number("size", size, @weights[0]),
+    Field.category("color", color, @weights[1]),
+    Field.grade("grade", grade, ["a", "b", "c", "d"], @weights[2]),
+    Field.cycle("hour", hour, 24, @weights[3]),
+    Field.set("tags", tags, @weights[4]),
+  ]
+
+  likeness.fit(fields, @reference, F64(@min_percent) / 100.0)
+}
+
+fn size_distance(reference: [Item], x: Item, y: Item) -> F64? {
+  gap = F64((Int(try x.size) - Int(try y.size)).abs())
+  sizes = reference.filter_map(item => item.size).map(size => F64(size)).sorted()
+  (least, most) = (try sizes.first(), try sizes.last())
+  if least == most { return min(gap, 1.0) }
+
+  var middle = copy sizes
+  for _ in 0..sizes.size / 4 { middle = copy middle[1..middle.size - 1] }
+  (low, high) = (middle[0], middle[middle.size - 1])
+  while middle.size > 2 { middle = copy middle[1..middle.size - 1] }
+  median = middle.sum() / F64(middle.size)
+  departures = sizes.filter(size => size != median).map(size => (size - median).abs()).sorted()
+  reach = 1.5 * max(high - low, departures[departures.size.ceil_div(2) - 1])
+  min(gap / (most.clamp(low - reach, high + reach) - least.clamp(low - reach, high + reach)), 1.0)
+}
+
+fn color_distance(x: Item, y: Item) -> F64? {
+  if (try x.color) == (try y.color) { 0.0 } else { 1.0 }
+}
+
+fn grade_distance(x: Item, y: Item) -> F64? {
+  F64((Int(try x.grade) - Int(try y.grade)).abs()) / 3.0
+}
+
+fn hour_distance(x: Item, y: Item) -> F64? {
+  gap = Int(try x.hour) - Int(try y.hour)
+  var steps = 0
+  while (gap + steps) % 24 != 0 and (gap - steps) % 24 != 0 { steps += 1 }
+  F64(steps) / 12.0
+}
+
+fn tags_distance(x: Item, y: Item) -> F64? {
+  (xs, ys) = (try x.tags, try y.tags)
+  either = Word.all.count(word => xs.has(word) or ys.has(word))
+  if either == 0 {
+    0.0
+  } else {
+    F64(Word.all.count(word => xs.has(word) != ys.has(word))) / F64(either)
+  }
+}
+
+test "a comparison agrees with the model" (setup: Setup, x: Item, y: Item) {
+  distances = [
+    size_distance(setup.reference, x, y),
+    color_distance(x, y),
+    grade_distance(x, y),
+    hour_distance(x, y),
+    tags_distance(x, y),
+  ]
+  comparison = setup.scale().compare(x, y)
+  expect comparison.parts.map(part => part.field) == ["size", "color", "grade", "hour", "tags"]
+
+  var total = 0, known = 0
+  for at, weight in setup.weights {
+    total += weight
+    if distances[at] is not none { known += weight }
+  }
+
+  is_comparable = known > 0 and 100 * known >= setup.min_percent * total
+  expect comparison.coverage == F64(known) / F64(total)
+  expect (comparison.score is not none) == is_comparable
+
+  var score = 0.0
+  for at, part in comparison.parts {
+    var contribution = 0.0
+    if distances[at] is some(distance) {
+      expect part.finding is :compared(similarity) and similarity.is_near(1.0 - distance, 1e-14)
+      if is_comparable {
+        contribution = (1.0 - distance) * F64(setup.weights[at]) / F64(known)
+      }
+    } else {
+      expect part.finding is not :compared(_)
+    }
+
+    expect part.weight == setup.weights[at] and part.contribution.is_near(contribution, 1e-14)
+    score += contribution
+  }
+
+  if comparison.score is some(actual) { expect actual.is_near(score, 1e-14) }
+}
+
+test "a score is the same either way round, and exactly 1 for a record and itself" (
+  setup: Setup,
+  x: Item,
+  y: Item,
+) {
+  scale = setup.scale()
+  expect scale.compare(x, y).score == scale.compare(y, x).score
+  if scale.compare(x, x).score is some(score) { expect score == 1.0 }
+}
+
+test "a ranking is what comparing each candidate would give" (
+  setup: Setup,
+  target: Item,
+  candidates: List<Item>,
+  limit: Weight?,
+) {
+  scale = setup.scale()
+  var matches = List<likeness.Match>(), incomparable = List<likeness.Incomparable>()
+  for position, candidate in candidates {
+    likeness.Comparison { score, coverage, parts } = scale.compare(target, candidate)
+    match score {
+      some(value) => matches.push(likeness.Match { position, score: value, coverage, parts })
+      none => incomparable.push(likeness.Incomparable { position, coverage })
+    }
+  }
+
+  matches.sort_by(found => (-found.score, -found.coverage, found.position))
+  if limit is some(count) { matches.truncate(count) }
+  expect scale.rank(target, candidates, limit.map(count => Size(count)))
+    == likeness.Ranking { matches, incomparable }
+}
