@@ -82,6 +82,8 @@ fn Field.finite(self, number: F64, origin: Origin) -> Finite {
 }
 
 fn Field.value_in(self, record: R, origin: Origin) -> Value? {
+  claim if succeeds { (result is none) == @is_missing_in(record) }
+
   match @kind {
     :number(extract, _) => :number(@finite(try extract(record), origin))
     :category(extract) => :category(try unless_empty(extract(record)))
@@ -101,6 +103,9 @@ fn unless_empty(take label: Text?) -> Text? {
 }
 
 fn Field.term(self, target: Value?, other: Value?) -> Term {
+  claim result.weight == @weight
+  claim (result.finding is :missing(_)) == (target is none or other is none)
+
   finding: Finding = match (target, other) {
     (some(a), some(b)) => @compare(a, b)
     (none, some(_)) => :missing(:target)
@@ -128,4 +133,14 @@ fn grade_similarity(a: Size, b: Size, count: Size) -> Similarity {
   require a < count, b < count
 
   if a == b { 1.0 } else { gower.fraction(count - 1 - (a - b).abs(), count - 1) }
+}
+
+// What "missing" means in the claims.
+spec fn Field.is_missing_in(self, record: R) -> Bool {
+  match @kind {
+    :number(extract, _) => extract(record) is none
+    :category(extract) | :grade(extract, _) => extract(record) is none or extract(record) == ""
+    :cycle(extract, _) => extract(record) is none
+    :set(extract) => extract(record) is none
+  }
 }

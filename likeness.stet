@@ -110,16 +110,53 @@ pub fn Scale.span(self, name: Str) -> Span? {
 
 // Says how alike two records are, and why. They needn't be from the reference collection.
 pub fn Scale.compare(self, target: R, other: R) -> Comparison fails BadValue {
+  claim if succeeds { result.parts.size == @fields.size }
+
+  // A gap in either record is reported, and earns nothing.
+  claim if succeeds {
+    every at, field in @fields {
+      result.parts[at].weight == field.weight
+        and (result.parts[at].finding is :missing(_))
+          == (field.is_missing_in(target) or field.is_missing_in(other))
+    }
+  }
+
+  claim if succeeds {
+    every part in result.parts { part.finding is :compared(_) or part.contribution == 0.0 }
+  }
+
+  // The coverage counts only what was compared.
+  claim if succeeds { is_coverage_of(result.coverage, result.parts) }
+
+  // There's a score just when enough could be compared.
+  claim if succeeds {
+    (result.score is not none)
+      == (result.parts.any(part => part.finding is :compared(_) and part.weight > 0)
+        and result.coverage >= @min_coverage)
+  }
+
   @explain(@terms(@values_in(target, :target), other, :other))
 }
 
 fn Scale.values_in(self, record: R, origin: Origin) -> List<Value?> {
+  claim if succeeds {
+    result.size == @fields.size
+      and every at, field in @fields { (result[at] is none) == field.is_missing_in(record) }
+  }
+
   @fields.map(field => field.value_in(record, origin))
 }
 
 // The target comes as its values, so that it can be read once for many comparisons.
 fn Scale.terms(self, target: [Value?], other: R, origin: Origin) -> List<Term> {
   require target.size == @fields.size
+  claim if succeeds {
+    result.size == @fields.size and every at, field in @fields {
+      result[at].weight == field.weight
+        and (result[at].finding is :missing(_))
+          == (target[at] is none or field.is_missing_in(other))
+    }
+  }
 
   var terms = List<Term>()
   for at, field in @fields {
@@ -131,6 +168,7 @@ fn Scale.terms(self, target: [Value?], other: R, origin: Origin) -> List<Term> {
 
 fn Scale.explain(self, terms: [Term]) -> Comparison {
   require terms.size == @fields.size
+  claim is_coverage_of(result.coverage, result.parts)
 
   tally = Tally.of(terms)
   score: F64? = tally.score(@min_coverage)
@@ -141,5 +179,14 @@ fn Scale.explain(self, terms: [Term]) -> Comparison {
     contribution: if score is none { 0.0 } else { tally.contribution(terms[at]) },
   })
 
+  prove parts.sum(part => Int(part.weight)) == tally.total_weight
+  prove parts.sum(part => if part.finding is :compared(_) { Int(part.weight) } else { 0 })
+    == tally.compared_weight
   Comparison { score, coverage: tally.coverage(), parts }
+}
+
+spec fn is_coverage_of(coverage: F64, parts: [Part]) -> Bool {
+  compared = parts.sum(part => if part.finding is :compared(_) { Int(part.weight) } else { 0 })
+  total = parts.sum(part => Int(part.weight))
+  coverage == if compared == 0 { 0.0 } else { F64(compared) / F64(total) }
 }

@@ -22,7 +22,8 @@ pub data Term { weight: u32, finding: Finding }
 
 // The sums over a pair's fields. Weights are whole numbers so that their sums are exact, and a pair
 // that's right at the minimum coverage can't fall under it by rounding.
-pub data Tally { total_weight: i128, compared_weight: i128, agreement: F64 }
+pub data Tally { total_weight: Int, compared_weight: Int, agreement: F64 }
+  where 0 <= compared_weight <= total_weight
 
 pub fn Term.compared_weight(self) -> u32 {
   if @finding is :compared(_) { @weight } else { 0 }
@@ -40,19 +41,23 @@ pub fn Tally.of(terms: [Term]) -> Tally {
   // The prover allows for the worst rounding in each addition, so it can't see this.
   tested claim 0.0 <= result.agreement <= F64(result.compared_weight)
 
-  var tally = Tally { total_weight: 0, compared_weight: 0, agreement: 0.0 }
+  var total_weight = 0, compared_weight = 0, agreement = 0.0
   for term in terms {
-    tally.total_weight += term.weight
-    tally.compared_weight += term.compared_weight()
-    tally.agreement += term.agreement()
+    invariant 0 <= compared_weight <= total_weight
+
+    total_weight = total_weight.checked_add(term.weight) else panic("there are under 2^31 fields")
+    compared_weight += term.compared_weight()
+    agreement += term.agreement()
   }
 
-  tally
+  Tally { total_weight, compared_weight, agreement }
 }
 
 // The share of the total weight that could be compared.
 pub fn Tally.coverage(self) -> F64 {
-  if @compared_weight == 0 { 0.0 } else { F64(@compared_weight) / F64(@total_weight) }
+  claim 0.0 <= result <= 1.0
+
+  if @compared_weight == 0 { 0.0 } else { fraction(@compared_weight, @total_weight) }
 }
 
 // Returns none if the pair is incomparable. A pair with nothing in common always is, even if the
@@ -69,4 +74,8 @@ pub fn Tally.score(self, min_coverage: F64) -> Similarity? {
 }
 
 // How much of the score is due to one of the terms, for a pair that has a score.
-pub fn Tally.contribution(self, term: Term) -> F64 { term.agreement() / F64(@compared_weight) }
+pub fn Tally.contribution(self, term: Term) -> F64 {
+  claim term.finding is :compared(_) or result == 0.0
+
+  if term.finding is :compared(_) { term.agreement() / F64(@compared_weight) } else { 0.0 }
+}
