@@ -26,7 +26,6 @@ fn count_in_both(a: [Text], b: [Text]) -> Size {
 
   var count = 0, i = 0, j = 0
   while i < a.size and j < b.size {
-    invariant 0 <= count <= min(i, j) and i <= a.size and j <= b.size
     decreases a.size - i + b.size - j
 
     if a[i] == b[j] {

@@ -179,6 +179,7 @@ fn Scale.explain(self, terms: [Term]) -> Comparison {
     contribution: if score is none { 0.0 } else { tally.contribution(terms[at]) },
   })
 
+  // The parts that a caller sees have the same sums as the terms that were tallied.
   prove parts.sum(part => Int(part.weight)) == tally.total_weight
   prove parts.sum(part => if part.finding is :compared(_) { Int(part.weight) } else { 0 })
     == tally.compared_weight

@@ -49,7 +49,7 @@ pub fn Scale.rank(self, target: R, candidates: [R], limit: Size? = none) -> Rank
   // Reading the best again costs less than keeping the parts of every candidate.
   var matches = List<Match>()
   for at, standing in standings {
-    invariant matches.size == at
+    invariant matches.size == at  // Every standing that was kept becomes a match.
 
     Standing { position, score, coverage } = standing
     parts = @explain(@terms(values, candidates[position], :candidate(position))).parts

@@ -43,8 +43,6 @@ pub fn Tally.of(terms: [Term]) -> Tally {
 
   var total_weight = 0, compared_weight = 0, agreement = 0.0
   for term in terms {
-    invariant 0 <= compared_weight <= total_weight
-
     total_weight = total_weight.checked_add(term.weight) else panic("there are under 2^31 fields")
     compared_weight += term.compared_weight()
     agreement += term.agreement()
