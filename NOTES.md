@@ -9,13 +9,28 @@
   the total weight, unless the caller chooses another share.
 - **Are two empty sets alike?** Here they are, since a caller says "unknown" with `none`, and an
   empty set means "known to have nothing". Gower leaves such a pair out.
+- **What is extreme when nearly all values are the same?** If most of the values that differ from
+  the usual one are huge, they're taken as the field's real variation and set its span. They can't be
+  told from the pool areas of a town where few houses have a pool.
 
 ## Rules that must always hold
 1. A missing value never counts as agreement.
 2. A pair with too little in common is reported as incomparable, and never gets a score or a rank.
 3. Changing a numeric field's units doesn't change a score beyond rounding.
-4. An extreme number can't flatten the differences between ordinary ones, or cost more than its own
-   field's weight.
+4. A few extreme numbers can't flatten the differences between ordinary ones, or cost more than
+   their own field's weight.
 5. Cyclic values wrap exactly, so December is one month from January.
 6. A score is from 0 to 1, whichever record comes first, and the fields' contributions add up to it.
 7. A ranking puts the most alike first, and leaves out nobody who beats a record that it shows.
+
+## Other rules
+- A field of weight 0 is shown in results, but counts toward neither the score nor the coverage.
+- An incomparable pair shows each field's similarity, but all its contributions are 0.
+- A set ignores order, repeats and empty labels.
+- Where a reference never varies, numbers that differ only by rounding, such as 0.3 and 0.1 + 0.2,
+  match.
+- Scores that differ only by rounding aren't a tie, so a change of units may swap such candidates.
+- Fitting reads only the numeric fields, so an unknown grade is refused when its record is compared.
+- One bad value fails a whole ranking, even in a candidate that the limit would have left out.
+- Fields need different names. A grade field needs at least two grades, with none empty or repeated,
+  and a period is at least 2.
