@@ -51,6 +51,12 @@ test "changing the units doesn't change a score" (reference: List<i8>, first: i8
   }
 }
 
+test "small differences between large numbers count in full" {
+  start = each(0.0, 1.8e9, -1.8e12, 1e14)  // Such as times, counted from long ago.
+  scale = number_scale([start, start + 1.0, start + 4.0, start + 8.0])
+  expect scale.compare(start + 1.0, start + 3.0).score == 0.75
+}
+
 fn grade_scale(grades: List<Text> = ["F", "D", "C", "B", "A"]) -> Scale<Text?> {
   fit([Field.grade("mark", as_label, grades)], [])
 }
@@ -78,8 +84,38 @@ test "grades have to make a scale" {
 }
 
 test "a failure's message names the field, the record and the value" {
-  bad = BadValue { field: "mark", origin: :target, reason: :unknown_grade("E") }
-  expect "{bad}" == `mark of the target is "E", which isn't one of its grades`
+  (origin, record) = each(
+    (Origin.target, "the target"),
+    (Origin.other, "the other record"),
+    (Origin.reference(3), "reference record 3"),
+    (Origin.candidate(7), "candidate 7"),
+  )
+
+  bad_grade = BadValue { field: "mark", origin, reason: :unknown_grade("E") }
+  expect "{bad_grade}" == "mark of {record} is \"E\", which isn't one of its grades"
+  bad_number = BadValue { field: "size", origin, reason: :not_finite }
+  expect "{bad_number}" == "size of {record} isn't a finite number"
+}
+
+test "labels agree only if they're exactly the same" {
+  (a, b) = each(
+    ("red", "Red"),
+    ("red", "red "),
+    ("red", "reddish"),
+    ("é", "e\u{301}"),
+    ("1", "01"),
+    (" ", "  "),
+  )
+
+  categories = fit([Field.category("color", as_label)], [])
+  expect categories.compare(a, b).score == 0.0 and categories.compare(b, a).score == 0.0
+  expect categories.compare(a, a).score == 1.0 and categories.compare(b, b).score == 1.0
+
+  sets = fit([Field.set("tags", as_labels)], [])
+  expect sets.compare([a], [b]).score == 0.0 and sets.compare([a, b], [b]).score == 0.5
+
+  expect grade_scale([a, b]).compare(a, b).score == 0.0
+  expect grade_scale([a, "other"]).compare(a, b) fails BadValue { origin: :other, .. }
 }
 
 test "December is as near to January as February is" {

@@ -52,3 +52,40 @@ test "a setup that makes no sense is refused" {
     min_coverage: each(-0.1, 1.1, F64.nan()),
   ) fails SetupError.min_coverage_out_of_range
 }
+
+test "a refused setup's message says what to change" {
+  (error, message) = each(
+    (SetupError.no_weight, "at least one field needs a weight above 0"),
+    (SetupError.min_coverage_out_of_range, "min_coverage has to be from 0 to 1"),
+    (SetupError.repeated_field("color"), "two fields are named color"),
+    (SetupError.too_few_grades("mark"), "mark needs at least two grades"),
+    (SetupError.empty_grade("mark"), "mark has an empty grade, which would be read as missing"),
+    (SetupError.repeated_grade("mark", "A"), "mark lists the grade A twice"),
+  )
+
+  expect "{error}" == message
+}
+
+test "by default, a pair needs half of the weight" {
+  red = Shirt { color: "red" }
+  for (cloth_weight, is_comparable) in [(u32(1000), true), (u32(1001), false)] {
+    fields = [Field.category("color", color, 1000), Field.category("cloth", cloth, cloth_weight)]
+    expect (fit(fields, []).compare(red, red).score is not none) == is_comparable
+  }
+}
+
+test "every kind of field has a weight of 1 by default" {
+  fields = [
+    Field.number("a", no_number),
+    Field.category("b", color),
+    Field.grade("c", color, ["red", "blue"]),
+    Field.cycle("d", no_step, period: 2),
+    Field.set("e", no_labels),
+  ]
+
+  expect fields.all(field => field.weight == 1)
+}
+
+fn no_number(_shirt: Shirt) -> F64? { none }
+fn no_step(_shirt: Shirt) -> Int? { none }
+fn no_labels(_shirt: Shirt) -> List<Text>? { none }

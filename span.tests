@@ -45,6 +45,13 @@ test "if the reference never varied, numbers are either the same or nothing alik
   expect span.similarity(0.3, 0.300001) == 0.0
 }
 
+test "only the last few bits of a number are taken for rounding" {
+  usual = each(1.0, -1.0, 2.0.powi(-900), 2.0.powi(900))
+  span = span_of([usual])
+  expect span.similarity(usual, usual * (1.0 + 8.0 * F64.epsilon())) == 1.0
+  expect span.similarity(usual, usual * (1.0 + 9.0 * F64.epsilon())) == 0.0
+}
+
 test "rounding noise in a common value isn't taken for its spread" {
   noisy = List.filled(10, 0.3) + List.filled(10, 0.3.nextafter(1.0))
   expect span_of(noisy + [1.0, 2.0, 3.0]).high.is_near(2.85, 1e-12)
