@@ -27,6 +27,22 @@ internal fn Span.fit(take values: List<Finite>) -> Span? {
   if values.is_empty() { return none }
   values.sort()
 
+  var (low, high) = fences(values)
+
+  // A spread can overflow even though a fence is within the range. Larger units avoid that.
+  if not (low.is_finite() and high.is_finite()) {
+    (small_low, small_high) = fences(values.map(value => value / 4.0))
+    low = 4.0 * small_low
+    high = 4.0 * small_high
+  }
+
+  Span { low: max(values[0], low), high: min(values[values.size - 1], high) }
+}
+
+// The lower and upper fence of values that are in order.
+fn fences(values: [F64]) -> (F64, F64) {
+  require not values.is_empty()
+
   // The quartiles aren't interpolated, which would let an outlier into them in a small collection.
   last = values.size - 1
   lower_quartile = values[values.size / 4]
@@ -37,14 +53,11 @@ internal fn Span.fit(take values: List<Finite>) -> Span? {
   median = values[last / 2] / 2.0 + values[values.size / 2] / 2.0
   spread = max(upper_quartile - lower_quartile, typical_departure(values, median))
 
-  Span {
-    low: max(values[0], lower_quartile - fence * spread),
-    high: min(values[last], upper_quartile + fence * spread),
-  }
+  (lower_quartile - fence * spread, upper_quartile + fence * spread)
 }
 
 // The median distance from the center of the values that aren't at it, or 0 if they all are.
-fn typical_departure(values: [Finite], center: F64) -> F64 {
+fn typical_departure(values: [F64], center: F64) -> F64 {
   var departures = List<F64>()
   for value in values {
     if not is_same(value, center) { departures.push((value - center).abs()) }

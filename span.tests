@@ -63,6 +63,18 @@ test "the largest and smallest numbers don't overflow or vanish" {
   expect span.similarity(-unit, unit) == 0.0 and span.similarity(0.0, unit) == 0.5
 }
 
+test "a fence is in the same place in units so small that the spread overflows" {
+  values = each(
+    List.filled(30, 9.25) + [0.0, -5.0],
+    [-15.0, 3.0, 14.0, 14.0],
+    [-15.5, -1.0, 15.5, 15.5, 15.5],
+  )
+  unit = each(2.0.powi(1020), -(2.0.powi(1020)))
+  Span { low, high } = span_of(values)
+  expect span_of(values.map(value => value * unit))
+    == Span { low: min(low * unit, high * unit), high: max(low * unit, high * unit) }
+}
+
 test "any numbers give a similarity that's symmetric, and 1 for the same" (
   values: List<Finite>,
   a: Finite,
