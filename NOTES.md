@@ -9,16 +9,21 @@
   the total weight, unless the caller chooses another share.
 - **Are two empty sets alike?** Here they are, since a caller says "unknown" with `none`, and an
   empty set means "known to have nothing". Gower leaves such a pair out.
-- **What is extreme when nearly all values are the same?** If most of the values that differ from
-  the usual one are huge, they're taken as the field's real variation and set its span. They can't be
-  told from the pool areas of a town where few houses have a pool.
+- **How many extreme numbers are "a few"?** The spec gives no figure. It's up to the square root of
+  the number of reference values, and up to a quarter of them, so none of three and 10 of 100. More
+  than that can be taken as the field's real variation.
+- **What is extreme when nearly all values are the same?** Without units, a hundred 2s with a 3 and
+  two 9999s look like a town with one tiny pool and two real ones. Rule 4 decides it: if only a few
+  values differ from the usual one, the nearest sets the span. So one that's very near makes the
+  span narrow, and scores too low rather than too high. If the only values that differ are all huge,
+  as with a hundred 2s and two 9999s, they look like a rare yes in a yes-or-no field, and do set it.
 
 ## Rules that must always hold
 1. A missing value never counts as agreement.
 2. A pair with too little in common is reported as incomparable, and never gets a score or a rank.
 3. Changing a numeric field's units doesn't change a score beyond rounding.
-4. A few extreme numbers can't flatten the differences between ordinary ones, or cost more than
-   their own field's weight.
+4. A few extreme numbers can't flatten the differences between the ordinary ones in a reference,
+   however often those repeat, or cost more than their own field's weight.
 5. Cyclic values wrap exactly, so December is one month from January.
 6. A score is from 0 to 1, whichever record comes first, and the fields' contributions add up to it.
 7. A ranking puts the most alike first, and leaves out nobody who beats a record that it shows.

@@ -80,11 +80,16 @@ Each field that both records have gets a similarity from 0 to 1.
 - **A number's span** is the range of its reference values, cut off 1.5 spreads beyond each quartile.
   The quartiles are the ends of what's left when a quarter of the values, rounded down, is set aside
   from each end. The spread is the distance between them or, if it's more, the median distance from
-  the median of the values that aren't at it. That keeps a scale for a field that's mostly 0.
+  the median of the values that aren't at it. That keeps a scale for a field that's mostly 0. That
+  median distance is capped at three times the largest one that's left when the few largest are set aside,
+  always leaving one. "A few" is the square root of the number of values or a quarter of it,
+  whichever is less, rounded down.
+  - So a few outliers can't make the span more than 10 times the range of the other values, as long
+    as those vary at all. If they don't, the outliers are the only variation, and set the span.
   - If the reference values are all the same, numbers either match or score 0.
   - If there are none, the field isn't compared, and its finding is `:no_scale`.
-  - Outliers do set the span if there are under four values, if they're over a quarter of the values
-    at one end, or if they're most of the values that differ from the median.
+  - More than a few outliers set the span if they're over a quarter of the values at one end, or
+    most of the values that differ from the median. With under four values, one is over a quarter.
 
 Ranking reads every candidate. bench/main.stet picks the best 10 of a million five-field records in
 about 0.3 s.

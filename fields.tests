@@ -34,7 +34,7 @@ test "a number that isn't finite is refused, and the failure says where it was" 
 
 // The conversions include Celsius to Fahrenheit, and one that turns the axis around.
 test "changing the units doesn't change a score" (reference: List<i8>, first: i8, a: i8, b: i8) {
-  readings = (reference + [first]).map(tenths => F64(tenths) / 10.0)
+  readings = (reference + List.filled(each(1, 30), first)).map(tenths => F64(tenths) / 10.0)
   (x, y) = (F64(a) / 10.0, F64(b) / 10.0)
   expected =
     number_scale(readings.map(reading => some(reading))).compare(x, y).score else panic("no score")

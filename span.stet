@@ -57,6 +57,9 @@ fn fences(values: [F64]) -> (F64, F64) {
 }
 
 // The median distance from the center of the values that aren't at it, or 0 if they all are.
+//
+// Where few values differ from the center, most of those could be outliers. So this is at most
+// three times the largest distance that's left when a few are set aside, always leaving one.
 fn typical_departure(values: [F64], center: F64) -> F64 {
   var departures = List<F64>()
   for value in values {
@@ -65,8 +68,13 @@ fn typical_departure(values: [F64], center: F64) -> F64 {
 
   if departures.is_empty() { return 0.0 }
   departures.sort()
-  departures[(departures.size - 1) / 2]
+  last = departures.size - 1
+  min(departures[last / 2], 3.0 * departures[max(last - a_few_of(values.size), 0)])
 }
+
+// How many values can be extreme without setting the span, however alike the rest are. A fixed
+// share would leave a field that's rarely above 0 scaled by its smallest value, in any collection.
+fn a_few_of(count: Size) -> Size { min(count.isqrt(), count / 4) }
 
 // A change of units can merge 0.3 with 0.1 + 0.2, so nothing may depend on telling them apart.
 fn is_same(a: F64, b: F64) -> Bool { (a - b).abs() <= rounding * max(a.abs(), b.abs()) }

@@ -27,10 +27,52 @@ test "outliers in under a quarter of the records can't flatten the rest" (
   expect span.high - span.low <= 4.0 * 255.0
 }
 
+test "a few outliers can't flatten a field that has one usual value" {
+  outlier = each(9999.0, 1e9, F64.max_value())
+  usual = List.filled(100, 2.0) + [3.0]
+  span = span_of(usual + [outlier, outlier])
+  expect span == Span { low: 2.0, high: 6.5 } and span.similarity(2.0, 10.0) == 0.0
+  expect span_of(usual + [outlier, -outlier]) == Span { low: -2.5, high: 6.5 }
+}
+
+test "a few is up to the square root of the count, and up to a quarter" {
+  (count, few) = each((8, 2), (11, 2), (12, 3), (24, 4), (25, 5), (99, 9), (10_000, 100))
+  for (outliers, high) in [(few, 6.5), (few + 1, 9999.0)] {
+    values = [1.0] + List.filled(count - outliers - 1, 2.0) + List.filled(outliers, 9999.0)
+    expect span_of(values) == Span { low: 1.0, high }
+  }
+}
+
+type Repeats = Size where it <= 150
+type Offset = Int where -3 <= it <= 3
+
+test "a few outliers can't flatten ordinary values, however often those repeat" (
+  repeats: Repeats,
+  others: List<Offset>,
+  outliers: List<Finite>,
+) {
+  ordinary = List.filled(repeats, 0.0) + [0.0, 1.0] + others.map(other => F64(other))
+  (least, most) = (ordinary.sorted()[0], ordinary.sorted()[ordinary.size - 1])
+
+  var values = copy ordinary
+  for added, outlier in outliers {
+    if 4 * (added + 1) > values.size + 1 or (added + 1).pow(2) > values.size + 1 { break }
+    values.push(outlier)
+    span = span_of(values)
+    expect span.high - span.low <= 10.0 * (most - least)
+    expect span.similarity(Finite(least), Finite(most)) <= 0.9
+  }
+}
+
 test "a field that's mostly 0 is scaled by how its other values vary" {
   expect span_of(List.filled(20, 0.0) + [20.0, 30.0, 40.0]) == Span { low: 0.0, high: 40.0 }
   expect span_of(List.filled(20, 0.0) + [20.0, 30.0, 1e9]) == Span { low: 0.0, high: 45.0 }
   expect span_of(List.filled(20, 0.0) + [1.0]) == Span { low: 0.0, high: 1.0 }
+}
+
+test "where more than a few values vary, one that's nearly 0 doesn't shrink the span" {
+  pools = [0.001] + List.filled_by(20, at => 21.0 + F64(at))
+  expect span_of(List.filled(99, 0.0) + pools) == Span { low: 0.0, high: 40.0 }
 }
 
 test "numbers outside the span are still told apart" {

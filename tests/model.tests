@@ -41,7 +41,13 @@ fn size_distance(reference: [Item], x: Item, y: Item) -> F64? {
   while middle.size > 2 { middle = copy middle[1..middle.size - 1] }
   median = middle.sum() / F64(middle.size)
   departures = sizes.filter(size => size != median).map(size => (size - median).abs()).sorted()
-  reach = 1.5 * max(high - low, departures[departures.size.ceil_div(2) - 1])
+  var kept = copy departures
+  for aside in 1..=sizes.size / 4 {
+    if aside * aside <= sizes.size and kept.size > 1 { _ = kept.pop() }
+  }
+
+  typical = min(departures[departures.size.ceil_div(2) - 1], 3.0 * kept[kept.size - 1])
+  reach = 1.5 * max(high - low, typical)
   min(gap / (most.clamp(low - reach, high + reach) - least.clamp(low - reach, high + reach)), 1.0)
 }
 
@@ -108,6 +114,24 @@ test "a comparison agrees with the model" (setup: Setup, x: Item, y: Item) {
   }
 
   if comparison.score is some(actual) { expect actual.is_near(score, 1e-14) }
+}
+
+type Repeats = Size where it <= 60
+
+fn sized(size: i8) -> Item {
+  Item { size, color: none, grade: none, hour: none, tags: none }
+}
+
+test "a number agrees with the model where most of the reference is the same" (
+  usual: i8,
+  repeats: Repeats,
+  others: List<i8>,
+  x: i8,
+) {
+  reference = (List.filled(repeats + 1, usual) + others).map(size => sized(size))
+  comparison = likeness.fit([Field.number("size", size)], reference).compare(sized(usual), sized(x))
+  distance = size_distance(reference, sized(usual), sized(x)) else panic("both have a size")
+  expect comparison.score is some(score) and score.is_near(1.0 - distance, 1e-14)
 }
 
 test "a score is the same either way round, and exactly 1 for a record and itself" (
