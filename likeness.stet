@@ -128,6 +128,8 @@ pub fn Scale.compare(self, target: R, other: R) -> Comparison fails BadValue {
   // The coverage counts only what was compared.
   claim if succeeds { is_coverage_of(result.coverage, result.parts) }
 
+  claim if succeeds and result.score is some(score) { 0.0 <= score <= 1.0 }
+
   // There's a score just when enough could be compared.
   claim if succeeds {
     (result.score is not none)

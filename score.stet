@@ -23,7 +23,7 @@ pub data Term { weight: u32, finding: Finding }
 // The sums over a pair's fields. Weights are whole numbers so that their sums are exact, and a pair
 // that's right at the minimum coverage can't fall under it by rounding.
 pub data Tally { total_weight: Int, compared_weight: Int, agreement: F64 }
-  where 0 <= compared_weight <= total_weight
+  where 0 <= compared_weight <= total_weight and 0.0 <= agreement <= F64(compared_weight)
 
 pub fn Term.compared_weight(self) -> u32 {
   if @finding is :compared(_) { @weight } else { 0 }
@@ -38,17 +38,17 @@ pub fn Tally.of(terms: [Term]) -> Tally {
   claim result.compared_weight
     == terms.sum(term => if term.finding is :compared(_) { Int(term.weight) } else { 0 })
 
-  // The prover allows for the worst rounding in each addition, so it can't see this.
-  tested claim 0.0 <= result.agreement <= F64(result.compared_weight)
-
   var total_weight = 0, compared_weight = 0, agreement = 0.0
   for term in terms {
+    invariant agreement >= 0.0
+
     total_weight = total_weight.checked_add(term.weight) else panic("there are under 2^31 fields")
     compared_weight += term.compared_weight()
     agreement += term.agreement()
   }
 
-  Tally { total_weight, compared_weight, agreement }
+  // Once the weights add up to more than 2^53, rounding can take the agreement past them.
+  Tally { total_weight, compared_weight, agreement: min(agreement, F64(compared_weight)) }
 }
 
 // The share of the total weight that could be compared.
@@ -64,8 +64,7 @@ pub fn Tally.score(self, min_coverage: F64) -> Similarity? {
   claim (result is not none) == (@compared_weight > 0 and @coverage() >= min_coverage)
 
   if @compared_weight > 0 and @coverage() >= min_coverage {
-    Similarity.of(@agreement / F64(@compared_weight))
-      else panic("a mean is within its terms' range")
+    Similarity(@agreement / F64(@compared_weight))
   } else {
     none
   }

@@ -32,3 +32,8 @@ test "a score is from 0 to 1, and a missing field doesn't move it" (
   expect Tally.of(terms + [missing(weight)]).score(0.0) == score
   if score is some(value) { expect 0.0 <= value <= 1.0 }
 }
+
+test "weights too large to add up exactly still give a score of at most 1" {
+  terms = List.filled(3_000_000, compared(u32.max_value(), 1.0))
+  expect Tally.of(terms).score(0.0) == 1.0
+}
