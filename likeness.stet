@@ -128,7 +128,15 @@ pub fn Scale.compare(self, target: R, other: R) -> Comparison fails BadValue {
   // The coverage counts only what was compared.
   claim if succeeds { is_coverage_of(result.coverage, result.parts) }
 
+  // The score and the contributions follow from the weights and findings that the parts show.
+  claim if succeeds { follows_from_parts(result, @min_coverage) }
   claim if succeeds and result.score is some(score) { 0.0 <= score <= 1.0 }
+
+  // However many gaps there are, a pair that agrees on nothing scores 0.
+  claim if succeeds and result.score is some(score) {
+    score == 0.0
+      or any part in result.parts { part.finding is :compared(similarity) and similarity > 0.0 }
+  }
 
   // There's a score just when enough could be compared.
   claim if succeeds {
@@ -171,6 +179,8 @@ fn Scale.terms(self, target: [Value?], other: R, origin: Origin) -> List<Term> {
 fn Scale.explain(self, terms: [Term]) -> Comparison {
   require terms.size == @fields.size
   claim is_coverage_of(result.coverage, result.parts)
+  claim identical(terms_shown(result.parts), terms)
+  claim follows_from_parts(result, @min_coverage)
 
   tally = Tally.of(terms)
   score: F64? = tally.score(@min_coverage)
@@ -185,6 +195,7 @@ fn Scale.explain(self, terms: [Term]) -> Comparison {
   prove parts.sum(part => Int(part.weight)) == tally.total_weight
   prove parts.sum(part => if part.finding is :compared(_) { Int(part.weight) } else { 0 })
     == tally.compared_weight
+  prove identical(terms_shown(parts), terms)
   Comparison { score, coverage: tally.coverage(), parts }
 }
 
@@ -192,4 +203,22 @@ spec fn is_coverage_of(coverage: F64, parts: [Part]) -> Bool {
   compared = parts.sum(part => if part.finding is :compared(_) { Int(part.weight) } else { 0 })
   total = parts.sum(part => Int(part.weight))
   coverage == if compared == 0 { 0.0 } else { F64(compared) / F64(total) }
+}
+
+spec fn terms_shown(parts: [Part]) -> [Term] {
+  parts.map(part => Term { weight: part.weight, finding: part.finding })
+}
+
+spec fn follows_from_parts(comparison: Comparison, min_coverage: F64) -> Bool {
+  terms = terms_shown(comparison.parts)
+  if gower.is_comparable(terms, min_coverage) {
+    comparison.score is some(score)
+      and identical(score, gower.mean_of(terms))
+      and every at, part in comparison.parts {
+        identical(part.contribution, gower.share_of(terms[at], terms))
+      }
+  } else {
+    comparison.score is none
+      and every part in comparison.parts { identical(part.contribution, 0.0) }
+  }
 }

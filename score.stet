@@ -34,13 +34,13 @@ pub fn Term.agreement(self) -> F64 {
 }
 
 pub fn Tally.of(terms: [Term]) -> Tally {
-  claim result.total_weight == terms.sum(term => Int(term.weight))
-  claim result.compared_weight
-    == terms.sum(term => if term.finding is :compared(_) { Int(term.weight) } else { 0 })
+  claim result.total_weight == total_weight_of(terms)
+  claim result.compared_weight == compared_weight_of(terms)
+  claim identical(result.agreement, min(agreement_of(terms), F64(compared_weight_of(terms))))
 
   var total_weight = 0, compared_weight = 0, agreement = 0.0
-  for term in terms {
-    invariant agreement >= 0.0
+  for at, term in terms {
+    invariant agreement >= 0.0 and identical(agreement, agreement_of(terms[..at]))
 
     total_weight = total_weight.checked_add(term.weight) else panic("there are under 2^31 fields")
     compared_weight += term.compared_weight()
@@ -75,4 +75,43 @@ pub fn Tally.contribution(self, term: Term) -> F64 {
   claim term.finding is :compared(_) or result == 0.0
 
   if term.finding is :compared(_) { term.agreement() / F64(@compared_weight) } else { 0.0 }
+}
+
+// The rest is the formula as the claims state it. It shares no code with Tally, which it checks.
+
+pub spec fn total_weight_of(terms: [Term]) -> Int { terms.sum(term => Int(term.weight)) }
+
+pub spec fn compared_weight_of(terms: [Term]) -> Int {
+  terms.sum(term => if term.finding is :compared(_) { Int(term.weight) } else { 0 })
+}
+
+// The sum of weight times similarity, over the fields that were compared.
+pub spec fn agreement_of(terms: [Term]) -> F64 {
+  claim result == 0.0
+    or any term in terms { term.finding is :compared(similarity) and similarity > 0.0 }
+
+  last = terms.last() else return 0.0
+  agreement_of(terms[..terms.size - 1])
+    + if last.finding is :compared(similarity) { F64(last.weight) * similarity } else { 0.0 }
+}
+
+pub spec fn coverage_of(terms: [Term]) -> F64 {
+  compared = compared_weight_of(terms)
+  if compared == 0 { 0.0 } else { F64(compared) / F64(total_weight_of(terms)) }
+}
+
+pub spec fn is_comparable(terms: [Term], min_coverage: F64) -> Bool {
+  compared_weight_of(terms) > 0 and coverage_of(terms) >= min_coverage
+}
+
+// The score of a pair that's comparable.
+pub spec fn mean_of(terms: [Term]) -> F64 {
+  weight = F64(compared_weight_of(terms))
+  min(agreement_of(terms), weight) / weight
+}
+
+// What one of the terms adds to that score.
+pub spec fn share_of(term: Term, terms: [Term]) -> F64 {
+  :compared(similarity) = term.finding else return 0.0
+  F64(term.weight) * similarity / F64(compared_weight_of(terms))
 }
