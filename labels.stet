@@ -4,29 +4,41 @@ import ./score { Similarity, fraction }
 
 // The labels are in order, with no repeats. One of these is made for each record that's compared,
 // and sorting a few labels costs less than building a hash table.
-pub type Labels { sorted: List<Text> }
+pub type Labels { pub readonly sorted: List<Text> }
+  claim is_ascending(@sorted)
 
 pub fn Labels.of(take labels: List<Text>) -> Labels {
+  claim identical(result.sorted, members_of(old labels))
+
   // Splitting an empty text gives one empty label, which two records mustn't be said to share.
   labels.retain(label => not label.is_empty())
   labels.sort()
   labels.dedup()
+  proof same_members_sorted(labels, members_of(old labels), (a, b) => a < b)
   Labels { sorted: labels }
 }
 
 // Of the labels that either set has, the share that both have. Two empty sets are the same.
 pub fn Labels.similarity(self, other: Labels) -> Similarity {
+  claim identical(result, jaccard(@sorted, other.sorted))
+
   in_both = count_in_both(@sorted, other.sorted)
   in_either = @sorted.size + other.sorted.size - in_both
   if in_either == 0 { 1.0 } else { fraction(in_both, in_either) }
 }
 
 fn count_in_both(a: [Text], b: [Text]) -> Size {
+  proved require is_ascending(a) and is_ascending(b)
   claim result <= min(a.size, b.size)
+  claim result == a.count(label => b.has(label))
 
   var count = 0, i = 0, j = 0
   while i < a.size and j < b.size {
     decreases a.size - i + b.size - j
+    invariant count == a[..i].count(label => b.has(label))
+    invariant every k in 0..j {
+      every m in i..a.size { b[k] < a[m] }
+    }
 
     if a[i] == b[j] {
       count += 1
@@ -40,4 +52,28 @@ fn count_in_both(a: [Text], b: [Text]) -> Size {
   }
 
   count
+}
+
+spec fn is_ascending(labels: [Text]) -> Bool {
+  every j in 0..labels.size {
+    every i in 0..j { labels[i] < labels[j] }
+  }
+}
+
+// Each label that isn't empty, once.
+pub spec fn members_of(labels: [Text]) -> [Text] {
+  claim is_ascending(result)
+  claim every label in result { label != "" and labels.has(label) }
+  claim every label in labels { label == "" or result.has(label) }
+
+  last = labels.last() else return []
+  others = members_of(labels[..labels.size - 1])
+  if last == "" { return others }
+  others.filter(label => label < last) + [last] + others.filter(label => label > last)
+}
+
+// Jaccard's index of two lists that have no repeats.
+pub spec fn jaccard(a: [Text], b: [Text]) -> F64 {
+  in_both = a.count(label => b.has(label))
+  if a.size + b.size == 0 { 1.0 } else { F64(in_both) / F64(a.size + b.size - in_both) }
 }

@@ -82,15 +82,26 @@ fn is_same(a: F64, b: F64) -> Bool { (a - b).abs() <= rounding * max(a.abs(), b.
 // The difference is capped and the numbers aren't, since moving them into the span would make any
 // two large ones the same.
 internal fn Span.similarity(self, a: Finite, b: Finite) -> Similarity {
+  // This leaves out spans that are too narrow to measure by, or so wide that they overflow.
+  claim if not is_same(@low, @high) and (@high - @low).is_finite() {
+    identical(
+      result,
+      if (a - b).abs() < @high - @low { 1.0 - (a - b).abs() / (@high - @low) } else { 0.0 },
+    )
+  }
+
   // The reference never varied, so any real difference is a whole one.
   if is_same(@low, @high) {
     return if is_same(a, b) { 1.0 } else { 0.0 }
   }
 
   // Halving keeps the widest spans from overflowing.
-  factor = if (@high - @low).is_finite() { 1.0 } else { 0.5 }
-  gap = (a * factor - b * factor).abs()
-  width = @high * factor - @low * factor
+  (gap, width) = if (@high - @low).is_finite() {
+    ((a - b).abs(), @high - @low)
+  } else {
+    ((a / 2.0 - b / 2.0).abs(), @high / 2.0 - @low / 2.0)
+  }
+
   if gap < width { closeness(gap, width) } else { 0.0 }
 }
 
