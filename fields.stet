@@ -83,6 +83,7 @@ fn Field.finite(self, number: F64, origin: Origin) -> Finite {
 
 fn Field.value_in(self, record: R, origin: Origin) -> Value? {
   claim if succeeds { (result is none) == @is_missing_in(record) }
+  claim if succeeds { @is_value_of(result, record) }
 
   match @kind {
     :number(extract, _) => :number(@finite(try extract(record), origin))
@@ -105,6 +106,11 @@ fn unless_empty(take label: Text?) -> Text? {
 fn Field.term(self, target: Value?, other: Value?) -> Term {
   claim result.weight == @weight
   claim (result.finding is :missing(_)) == (target is none or other is none)
+  claim every x: R {
+    every y: R {
+      if @is_value_of(target, x) and @is_value_of(other, y) { identical(result, @term_for(x, y)) }
+    }
+  }
 
   finding: Finding = match (target, other) {
     (some(a), some(b)) => @compare(a, b)
@@ -142,5 +148,54 @@ spec fn Field.is_missing_in(self, record: R) -> Bool {
     :category(extract) | :grade(extract, _) => extract(record) is none or extract(record) == ""
     :cycle(extract, _) => extract(record) is none
     :set(extract) => extract(record) is none
+  }
+}
+
+// Says that a value is what the field's function extracts from a record.
+spec fn Field.is_value_of(self, value: Value?, record: R) -> Bool {
+  known = value else return @is_missing_in(record)
+  not @is_missing_in(record) and match (@kind, known) {
+    (:number(extract, _), :number(number)) =>
+      extract(record) is some(given) and identical(given, number)
+    (:category(extract), :category(label)) => extract(record) == label
+    (:grade(extract, grades), :grade(at)) =>
+      extract(record) is some(grade) and grades.find(grade) == at
+    (:cycle(extract, _), :cycle(step)) => extract(record) == step
+    (:set(extract), :set(set)) =>
+      extract(record) is some(given) and identical(set.sorted, labels.members_of(given))
+    else => false
+  }
+}
+
+// What comparing one field of two records has to give. It's the README's table of similarities.
+spec fn Field.term_for(self, target: R, other: R) -> Term {
+  finding: Finding = match (@is_missing_in(target), @is_missing_in(other)) {
+    (true, true) => :missing(:both)
+    (true, false) => :missing(:target)
+    (false, true) => :missing(:other)
+    (false, false) => if @similarity_for(target, other) is some(similarity)
+        and 0.0 <= similarity <= 1.0 {
+      :compared(similarity)
+    } else {
+      :no_scale
+    }
+  }
+
+  Term { weight: @weight, finding }
+}
+
+spec fn Field.similarity_for(self, x: R, y: R) -> F64? {
+  match @kind {
+    :number(extract, span) =>
+      F64((try span).similarity(try Finite.of(try extract(x)), try Finite.of(try extract(y))))
+    :category(extract) => if extract(x) == extract(y) { 1.0 } else { 0.0 }
+    :grade(extract, grades) => {
+      steps = ((try grades.find(try extract(x))) - (try grades.find(try extract(y)))).abs()
+      if steps == 0 { 1.0 } else { F64(grades.size - 1 - steps) / F64(grades.size - 1) }
+    }
+    :cycle(extract, period) =>
+      cycle.similarity_at(cycle.shorter_way(try extract(x), try extract(y), period), period)
+    :set(extract) =>
+      labels.jaccard(labels.members_of(try extract(x)), labels.members_of(try extract(y)))
   }
 }

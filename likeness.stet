@@ -112,6 +112,9 @@ pub fn Scale.span(self, name: Str) -> Span? {
 pub fn Scale.compare(self, target: R, other: R) -> Comparison fails BadValue {
   claim if succeeds { result.parts.size == @fields.size }
 
+  // Each part shows its field's name and weight, and what that kind's formula gives.
+  claim if succeeds { @are_parts_for(result.parts, target, other) }
+
   // A gap in either record is reported, and earns nothing.
   claim if succeeds {
     every at, field in @fields {
@@ -154,6 +157,8 @@ fn Scale.values_in(self, record: R, origin: Origin) -> List<Value?> {
       and every at, field in @fields { (result[at] is none) == field.is_missing_in(record) }
   }
 
+  claim if succeeds { @are_values_of(result, record) }
+
   @fields.map(field => field.value_in(record, origin))
 }
 
@@ -168,8 +173,23 @@ fn Scale.terms(self, target: [Value?], other: R, origin: Origin) -> List<Term> {
     }
   }
 
+  claim if succeeds {
+    every record: R {
+      if @are_values_of(target, record) { identical(result, @terms_for(record, other)) }
+    }
+  }
+
   var terms = List<Term>()
   for at, field in @fields {
+    invariant terms.size == at
+    invariant every record: R {
+      if @are_values_of(target, record) {
+        every done in 0..at {
+          identical(terms[done], @fields[done].term_for(record, other))
+        }
+      }
+    }
+
     terms.push(field.term(target[at], field.value_in(other, origin)))
   }
 
@@ -181,6 +201,7 @@ fn Scale.explain(self, terms: [Term]) -> Comparison {
   claim is_coverage_of(result.coverage, result.parts)
   claim identical(terms_shown(result.parts), terms)
   claim follows_from_parts(result, @min_coverage)
+  claim every at, field in @fields { result.parts[at].field == field.name }
 
   tally = Tally.of(terms)
   score: F64? = tally.score(@min_coverage)
@@ -221,4 +242,19 @@ spec fn follows_from_parts(comparison: Comparison, min_coverage: F64) -> Bool {
     comparison.score is none
       and every part in comparison.parts { identical(part.contribution, 0.0) }
   }
+}
+
+spec fn Scale.are_values_of(self, values: [Value?], record: R) -> Bool {
+  values.size == @fields.size
+    and every at, field in @fields { field.is_value_of(values[at], record) }
+}
+
+spec fn Scale.terms_for(self, target: R, other: R) -> [Term] {
+  @fields.map(field => field.term_for(target, other))
+}
+
+spec fn Scale.are_parts_for(self, parts: [Part], target: R, other: R) -> Bool {
+  parts.size == @fields.size
+    and identical(terms_shown(parts), @terms_for(target, other))
+    and every at, field in @fields { parts[at].field == field.name }
 }
