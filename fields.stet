@@ -68,6 +68,8 @@ fn Field.check(self) fails SetupError {
 }
 
 fn Field.fitted(self, reference: [R]) -> Field<R> {
+  claim if succeeds { result.is_declared_as(self) }
+
   :number(extract, _) = @kind else return self
   var numbers = List<Finite>()
   for position, record in reference {
@@ -139,6 +141,14 @@ fn grade_similarity(a: Size, b: Size, count: Size) -> Similarity {
   require a < count, b < count
 
   if a == b { 1.0 } else { gower.fraction(count - 1 - (a - b).abs(), count - 1) }
+}
+
+// Fitting changes nothing about a field but a number's span.
+spec fn Field.is_declared_as(self, declared: Field<R>) -> Bool {
+  @name == declared.name and @weight == declared.weight and match (@kind, declared.kind) {
+    (:number(extract, _), :number(declared_extract, _)) => identical(extract, declared_extract)
+    else => identical(@kind, declared.kind)
+  }
 }
 
 // What "missing" means in the claims.

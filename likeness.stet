@@ -81,6 +81,10 @@ pub type Scale<R> { fields: List<Field<R>>, pub readonly min_coverage: F64 }
 pub fn fit<R>(fields: [Field<R>], reference: [R], min_coverage: F64 = 0.5) -> Scale<R>
     fails SetupError | BadValue {
   claim if succeeds { result.min_coverage == min_coverage }
+  claim if succeeds {
+    result.fields.size == fields.size
+      and every at, field in fields { result.fields[at].is_declared_as(field) }
+  }
 
   if not (0.0 <= min_coverage <= 1.0) { fail SetupError.min_coverage_out_of_range }
   if fields.all(field => field.weight == 0) { fail SetupError.no_weight }

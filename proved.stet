@@ -1,0 +1,60 @@
+// Rules that take several calls to state. They use only what a caller can.
+
+import ./cycle
+import ./likeness { Field, Period }
+
+// A record is just its one value.
+fn as_step(value: Int) -> Int? { value }
+
+// Declares a cyclic field, fits it, and returns the similarity that a comparison reports.
+fn reported(a: Int, b: Int, period: Period) -> F64? {
+  claim if succeeds {
+    result is some(similarity)
+      and identical(similarity, cycle.similarity_at(cycle.shorter_way(a, b, period), period))
+  }
+
+  scale = likeness.fit([Field.cycle("step", as_step, period)], List<Int>())
+  prove cycle.shorter_way(a, b, period) == cycle.steps_between(a, b, period)
+  prove 0.0 <= cycle.similarity(a, b, period) <= 1.0
+  prove 0.0 <= cycle.similarity_at(cycle.shorter_way(a, b, period), period) <= 1.0
+  parts = scale.compare(a, b).parts
+  prove parts.size == 1
+  prove parts[0].weight == 1
+  prove parts[0].finding is not :missing(_)
+  prove parts[0].finding is :compared(_)
+  if parts[0].finding is :compared(similarity) { F64(similarity) } else { none }
+}
+
+// December is as near to January as February is.
+pub proof fn wrapping_costs_one_step(first: Int, second: Int, last: Int, period: Period) {
+  require second == first + 1, last == first + period - 1
+
+  claim if reported(first, last, period) returns wrapped
+      and reported(first, second, period) returns next {
+    wrapped is some(similarity)
+      and identical(similarity, F64(period - 2) / F64(period))
+      and identical(wrapped, next)
+  }
+}
+
+pub proof fn whole_turns_change_no_similarity(
+  a: Int,
+  turned: Int,
+  turns: Int,
+  b: Int,
+  period: Period,
+) {
+  require turned == a + turns * period
+
+  claim if reported(a, b, period) returns plain
+      and reported(turned, b, period) returns after_turns {
+    identical(plain, after_turns)
+  }
+
+  claim if reported(b, a, period) returns plain
+      and reported(b, turned, period) returns after_turns {
+    identical(plain, after_turns)
+  }
+
+  cycle.whole_turns_change_nothing(a, turned, turns, b, period)
+}
