@@ -179,6 +179,10 @@ spec fn Field.is_value_of(self, value: Value?, record: R) -> Bool {
 
 // What comparing one field of two records has to give. It's the README's table of similarities.
 spec fn Field.term_for(self, target: R, other: R) -> Term {
+  opaque
+
+  claim result.weight == @weight
+
   finding: Finding = match (@is_missing_in(target), @is_missing_in(other)) {
     (true, true) => :missing(:both)
     (true, false) => :missing(:target)

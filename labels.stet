@@ -1,6 +1,6 @@
 // Sets of labels, compared by Jaccard's index.
 
-import ./score { Similarity, fraction }
+import ./score { Similarity, float_of, fraction }
 
 // The labels are in order, with no repeats. One of these is made for each record that's compared,
 // and sorting a few labels costs less than building a hash table.
@@ -75,5 +75,5 @@ pub spec fn members_of(labels: [Text]) -> [Text] {
 // Jaccard's index of two lists that have no repeats.
 pub spec fn jaccard(a: [Text], b: [Text]) -> F64 {
   in_both = a.count(label => b.has(label))
-  if a.size + b.size == 0 { 1.0 } else { F64(in_both) / F64(a.size + b.size - in_both) }
+  if a.size + b.size == 0 { 1.0 } else { float_of(in_both) / float_of(a.size + b.size - in_both) }
 }

@@ -134,6 +134,9 @@ pub fn Scale.compare(self, target: R, other: R) -> Comparison fails BadValue {
 
   // The coverage counts only what was compared.
   claim if succeeds { is_coverage_of(result.coverage, result.parts) }
+  claim if succeeds {
+    identical(result.coverage, gower.coverage_of(@terms_for(target, other)))
+  }
 
   // The score and the contributions follow from the weights and findings that the parts show.
   claim if succeeds { follows_from_parts(result, @min_coverage) }
@@ -203,6 +206,7 @@ fn Scale.terms(self, target: [Value?], other: R, origin: Origin) -> List<Term> {
 fn Scale.explain(self, terms: [Term]) -> Comparison {
   require terms.size == @fields.size
   claim is_coverage_of(result.coverage, result.parts)
+  claim identical(result.coverage, gower.coverage_of(terms))
   claim identical(terms_shown(result.parts), terms)
   claim follows_from_parts(result, @min_coverage)
   claim every at, field in @fields { result.parts[at].field == field.name }
@@ -235,6 +239,8 @@ spec fn terms_shown(parts: [Part]) -> [Term] {
 }
 
 spec fn follows_from_parts(comparison: Comparison, min_coverage: F64) -> Bool {
+  opaque
+
   terms = terms_shown(comparison.parts)
   if gower.is_comparable(terms, min_coverage) {
     comparison.score is some(score)
@@ -254,10 +260,16 @@ spec fn Scale.are_values_of(self, values: [Value?], record: R) -> Bool {
 }
 
 spec fn Scale.terms_for(self, target: R, other: R) -> [Term] {
+  opaque
+
+  claim result.size == @fields.size
+
   @fields.map(field => field.term_for(target, other))
 }
 
 spec fn Scale.are_parts_for(self, parts: [Part], target: R, other: R) -> Bool {
+  opaque
+
   parts.size == @fields.size
     and identical(terms_shown(parts), @terms_for(target, other))
     and every at, field in @fields { parts[at].field == field.name }

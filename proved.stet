@@ -1,7 +1,7 @@
 // Rules that take several calls to state. They use only what a caller can.
 
 import ./cycle
-import ./likeness { Field, Period }
+import ./likeness { Field, Period, Scale }
 
 // A record is just its one value.
 fn as_step(value: Int) -> Int? { value }
@@ -57,4 +57,41 @@ pub proof fn whole_turns_change_no_similarity(
   }
 
   cycle.whole_turns_change_nothing(a, turned, turns, b, period)
+}
+
+// Whatever a ranking says about a candidate is what comparing that candidate says.
+pub proof fn ranking_agrees_with_compare(
+  scale: Scale<Int>,
+  target: Int,
+  candidates: [Int],
+  limit: Size?,
+  position: Size,
+) {
+  require position < candidates.size
+
+  claim if scale.rank(target, candidates, limit) returns ranking
+      and scale.compare(target, candidates[position]) returns comparison {
+    every found in ranking.matches {
+      if found.position == position {
+        identical(comparison.score, some(found.score))
+          and identical(comparison.coverage, found.coverage)
+          and identical(comparison.parts, found.parts)
+      }
+    }
+  }
+
+  claim if scale.rank(target, candidates, limit) returns ranking
+      and scale.compare(target, candidates[position]) returns comparison {
+    (comparison.score is none) == any thin in ranking.incomparable {
+      thin.position == position and identical(thin.coverage, comparison.coverage)
+    }
+  }
+
+  // Nobody who's left out beats anybody who's shown.
+  claim if scale.rank(target, candidates, limit) returns ranking
+      and scale.compare(target, candidates[position]) returns comparison
+      and comparison.score is some(score) {
+    (any found in ranking.matches { found.position == position })
+      or every found in ranking.matches { found.score >= score }
+  }
 }

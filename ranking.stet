@@ -31,10 +31,61 @@ pub fn Scale.rank(self, target: R, candidates: [R], limit: Size? = none) -> Rank
       == min(limit else candidates.size, candidates.size - result.incomparable.size)
   }
 
+  // Each match has its own candidate's score, coverage and parts.
+  claim if succeeds {
+    every found in result.matches {
+      found.position < candidates.size
+        and @is_place_of(found.place(), target, candidates[found.position])
+        and @are_parts_for(found.parts, target, candidates[found.position])
+        and follows_from_parts(
+          Comparison { score: found.score, coverage: found.coverage, parts: found.parts },
+          @min_coverage,
+        )
+    }
+  }
+
+  // Ties are in order too, and nobody is listed twice.
+  claim if succeeds {
+    every j, later in result.matches {
+      every i in 0..j {
+        comes_before(result.matches[i].place(), later.place())
+          and result.matches[i].position != later.position
+      }
+    }
+  }
+
+  // Whoever is left out is incomparable, or comes after every match.
+  claim if succeeds {
+    every position, candidate in candidates {
+      if @can_score(target, candidate) {
+        (any found in result.matches { found.position == position })
+          or every found in result.matches {
+            comes_before(found.place(), @place_for(position, target, candidate))
+          }
+      }
+    }
+  }
+
+  claim if succeeds {
+    @are_incomparable_of(result.incomparable, target, candidates)
+  }
+
   values = @values_in(target, :target)
   var standings = List<Standing>(), incomparable = List<Incomparable>()
   for position, candidate in candidates {
     invariant standings.size + incomparable.size == position
+    invariant @are_incomparable_of(incomparable, target, candidates[..position])
+    invariant every standing in standings {
+      standing.position < position
+        and @is_place_of(standing.place(), target, candidates[standing.position])
+    }
+
+    invariant is_by_position(standings)
+    invariant every done in 0..position {
+      if @can_score(target, candidates[done]) {
+        any standing in standings { standing.position == done }
+      }
+    }
 
     tally = Tally.of(@terms(values, candidate, :candidate(position)))
     if tally.score(@min_coverage) is some(score) {
@@ -50,6 +101,15 @@ pub fn Scale.rank(self, target: R, candidates: [R], limit: Size? = none) -> Rank
   var matches = List<Match>()
   for at, standing in standings {
     invariant matches.size == at  // Every standing that was kept becomes a match.
+    invariant every done, found in matches { identical(found.place(), standings[done].place()) }
+
+    invariant every found in matches {
+      @are_parts_for(found.parts, target, candidates[found.position])
+        and follows_from_parts(
+          Comparison { score: found.score, coverage: found.coverage, parts: found.parts },
+          @min_coverage,
+        )
+    }
 
     Standing { position, score, coverage } = standing
     parts = @explain(@terms(values, candidates[position], :candidate(position))).parts
@@ -60,13 +120,24 @@ pub fn Scale.rank(self, target: R, candidates: [R], limit: Size? = none) -> Rank
 }
 
 fn keep_best(edit standings: List<Standing>, limit: Size) {
+  proved require is_by_position(standings)
   claim standings.size == min(limit, old standings.size)
-  claim every kept in standings { (old standings).has(kept) }
+  claim every kept in standings {
+    any standing in old standings { identical(standing, kept) }
+  }
+
+  claim every j, later in standings {
+    every i in 0..j {
+      comes_before(standings[i].place(), later.place()) and standings[i].position != later.position
+    }
+  }
+
   claim every i in 1..standings.size { standings[i - 1].score >= standings[i].score }
 
   // Nobody who was dropped beats anybody who was kept.
   claim every standing in old standings {
-    standings.has(standing) or every kept in standings { kept.score >= standing.score }
+    (any kept in standings { identical(kept, standing) })
+      or every kept in standings { comes_before(kept.place(), standing.place()) }
   }
 
   standings.sort_with(is_better)
@@ -76,4 +147,60 @@ fn keep_best(edit standings: List<Standing>, limit: Size) {
 // The sort is stable, so candidates that tie on both counts stay in their order.
 fn is_better(a: Standing, b: Standing) -> Bool {
   a.score > b.score or (a.score == b.score and a.coverage > b.coverage)
+}
+
+// What decides a candidate's place in a ranking.
+spec data Place { position: Int, score: F64, coverage: F64 }
+
+spec fn Match.place(self) -> Place {
+  Place { position: @position, score: @score, coverage: @coverage }
+}
+
+spec fn Standing.place(self) -> Place {
+  Place { position: @position, score: @score, coverage: @coverage }
+}
+
+spec fn Scale.place_for(self, position: Int, target: R, candidate: R) -> Place {
+  terms = @terms_for(target, candidate)
+  Place { position, score: gower.mean_of(terms), coverage: gower.coverage_of(terms) }
+}
+
+spec fn Scale.can_score(self, target: R, candidate: R) -> Bool {
+  gower.is_comparable(@terms_for(target, candidate), @min_coverage)
+}
+
+spec fn Scale.is_place_of(self, place: Place, target: R, candidate: R) -> Bool {
+  @can_score(target, candidate) and identical(place, @place_for(place.position, target, candidate))
+}
+
+spec fn comes_before(a: Place, b: Place) -> Bool {
+  if a.score != b.score { return a.score > b.score }
+  if a.coverage != b.coverage { return a.coverage > b.coverage }
+  a.position < b.position
+}
+
+spec fn is_by_position(standings: [Standing]) -> Bool {
+  every j, later in standings {
+    every i in 0..j { standings[i].position < later.position }
+  }
+}
+
+// The list has just the candidates that can't be scored, once each and in order.
+spec fn Scale.are_incomparable_of(
+  self,
+  listed: [Incomparable],
+  target: R,
+  candidates: [R],
+) -> Bool {
+  (every thin in listed {
+    thin.position < candidates.size
+      and not @can_score(target, candidates[thin.position])
+      and identical(thin.coverage, gower.coverage_of(@terms_for(target, candidates[thin.position])))
+  })
+    and (every j, later in listed {
+      every i in 0..j { listed[i].position < later.position }
+    })
+    and every position, candidate in candidates {
+      @can_score(target, candidate) or any thin in listed { thin.position == position }
+    }
 }

@@ -97,7 +97,7 @@ pub spec fn agreement_of(terms: [Term]) -> F64 {
 
 pub spec fn coverage_of(terms: [Term]) -> F64 {
   compared = compared_weight_of(terms)
-  if compared == 0 { 0.0 } else { F64(compared) / F64(total_weight_of(terms)) }
+  if compared == 0 { 0.0 } else { float_of(compared) / float_of(total_weight_of(terms)) }
 }
 
 pub spec fn is_comparable(terms: [Term], min_coverage: F64) -> Bool {
@@ -106,12 +106,17 @@ pub spec fn is_comparable(terms: [Term], min_coverage: F64) -> Bool {
 
 // The score of a pair that's comparable.
 pub spec fn mean_of(terms: [Term]) -> F64 {
-  weight = F64(compared_weight_of(terms))
+  weight = float_of(compared_weight_of(terms))
   min(agreement_of(terms), weight) / weight
 }
 
 // What one of the terms adds to that score.
 pub spec fn share_of(term: Term, terms: [Term]) -> F64 {
   :compared(similarity) = term.finding else return 0.0
-  F64(term.weight) * similarity / F64(compared_weight_of(terms))
+  F64(term.weight) * similarity / float_of(compared_weight_of(terms))
+}
+
+// A claim's sums have no limit, but only one that fits in an Int can be converted.
+pub spec fn float_of(count: Int) -> F64 {
+  if Int.min_value() <= count <= Int.max_value() { F64(count) } else { F64.nan() }
 }
