@@ -84,6 +84,7 @@ fn Field.finite(self, number: F64, origin: Origin) -> Finite {
 }
 
 fn Field.value_in(self, record: R, origin: Origin) -> Value? {
+  claim fails == @is_bad_in(record)
   claim if succeeds { (result is none) == @is_missing_in(record) }
   claim if succeeds { @is_value_of(result, record) }
 
@@ -158,6 +159,16 @@ spec fn Field.is_missing_in(self, record: R) -> Bool {
     :category(extract) | :grade(extract, _) => extract(record) is none or extract(record) == ""
     :cycle(extract, _) => extract(record) is none
     :set(extract) => extract(record) is none
+  }
+}
+
+// The only values that are refused are a number that isn't finite and an unknown grade.
+spec fn Field.is_bad_in(self, record: R) -> Bool {
+  match @kind {
+    :number(extract, _) => extract(record) is some(number) and not number.is_finite()
+    :grade(extract, grades) =>
+      extract(record) is some(grade) and grade != "" and not grades.has(grade)
+    :category(_) | :cycle(_, _) | :set(_) => false
   }
 }
 

@@ -114,6 +114,7 @@ pub fn Scale.span(self, name: Str) -> Span? {
 
 // Says how alike two records are, and why. They needn't be from the reference collection.
 pub fn Scale.compare(self, target: R, other: R) -> Comparison fails BadValue {
+  claim fails == (@has_bad_value(target) or @has_bad_value(other))
   claim if succeeds { result.parts.size == @fields.size }
 
   // Each part shows its field's name and weight, and what that kind's formula gives.
@@ -159,6 +160,7 @@ pub fn Scale.compare(self, target: R, other: R) -> Comparison fails BadValue {
 }
 
 fn Scale.values_in(self, record: R, origin: Origin) -> List<Value?> {
+  claim fails == @has_bad_value(record)
   claim if succeeds {
     result.size == @fields.size
       and every at, field in @fields { (result[at] is none) == field.is_missing_in(record) }
@@ -172,6 +174,7 @@ fn Scale.values_in(self, record: R, origin: Origin) -> List<Value?> {
 // The target comes as its values, so that it can be read once for many comparisons.
 fn Scale.terms(self, target: [Value?], other: R, origin: Origin) -> List<Term> {
   require target.size == @fields.size
+  claim fails == @has_bad_value(other)
   claim if succeeds {
     result.size == @fields.size and every at, field in @fields {
       result[at].weight == field.weight
@@ -252,6 +255,12 @@ spec fn follows_from_parts(comparison: Comparison, min_coverage: F64) -> Bool {
     comparison.score is none
       and every part in comparison.parts { identical(part.contribution, 0.0) }
   }
+}
+
+spec fn Scale.has_bad_value(self, record: R) -> Bool {
+  opaque
+
+  any field in @fields { field.is_bad_in(record) }
 }
 
 spec fn Scale.are_values_of(self, values: [Value?], record: R) -> Bool {

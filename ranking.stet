@@ -18,6 +18,9 @@ type Standing { position: Size, score: Similarity, coverage: F64 } where 0.0 <= 
 // first, and then the earlier candidate. A limit keeps only that many matches, but every
 // incomparable candidate is still reported.
 pub fn Scale.rank(self, target: R, candidates: [R], limit: Size? = none) -> Ranking fails BadValue {
+  claim fails
+    == (@has_bad_value(target) or any candidate in candidates { @has_bad_value(candidate) })
+
   claim if succeeds {
     every i in 1..result.matches.size { result.matches[i - 1].score >= result.matches[i].score }
   }
@@ -74,6 +77,7 @@ pub fn Scale.rank(self, target: R, candidates: [R], limit: Size? = none) -> Rank
   var standings = List<Standing>(), incomparable = List<Incomparable>()
   for position, candidate in candidates {
     invariant standings.size + incomparable.size == position
+    invariant every done in 0..position { not @has_bad_value(candidates[done]) }
     invariant @are_incomparable_of(incomparable, target, candidates[..position])
     invariant every standing in standings {
       standing.position < position
