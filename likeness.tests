@@ -89,3 +89,42 @@ test "every kind of field has a weight of 1 by default" {
 fn no_number(_shirt: Shirt) -> F64? { none }
 fn no_step(_shirt: Shirt) -> Int? { none }
 fn no_labels(_shirt: Shirt) -> List<Text>? { none }
+
+data Parcel { mass: F64, label: Text }
+type Weight = u32 where it > 0
+
+fn mass(parcel: Parcel) -> F64? { parcel.mass }
+fn label(parcel: Parcel) -> Text? { parcel.label }
+
+fn parcel_scale(masses: [Finite], mass_weight: Weight, label_weight: Weight) -> Scale<Parcel> {
+  fields = [Field.number("mass", mass, mass_weight), Field.category("label", label, label_weight)]
+  fit(fields, masses.map(kilos => Parcel { mass: kilos, label: "box" }))
+}
+
+test "an extreme number costs no more than its own field's weight" (
+  masses: List<Finite>,
+  extreme: Finite,
+  mass_weight: Weight,
+  label_weight: Weight,
+) {
+  scale = parcel_scale(masses + [Finite(1.0), Finite(2.0)], mass_weight, label_weight)
+  comparison =
+    scale.compare(Parcel { mass: 1.0, label: "box" }, Parcel { mass: extreme, label: "box" })
+  expect comparison.score is some(score)
+    and score >= F64(label_weight) / F64(Int(mass_weight) + label_weight)
+}
+
+test "the contributions add up to the score, whichever record comes first" (
+  a: i8,
+  b: i8,
+  mass_weight: Weight,
+  label_weight: Weight,
+) {
+  scale = parcel_scale([Finite(-100.0), Finite(111.0)], mass_weight, label_weight)
+  (x, y) =
+    (Parcel { mass: F64(a), label: "box" }, Parcel { mass: F64(b), label: each("box", "bag", "") })
+  comparison = scale.compare(x, y)
+  total = comparison.parts.map(part => part.contribution).sum()
+  expect total.is_near(comparison.score else 0.0, 1e-15)
+  expect scale.compare(y, x).score == comparison.score
+}
