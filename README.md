@@ -95,20 +95,38 @@ Ranking reads every candidate. bench/main.stet picks the best 10 of a million fi
 about 0.3 s.
 
 ## What's proved
-- `compare` reports a field as missing exactly when one of the records lacks it, and such a field's
-  contribution is 0. Only the fields that were compared count toward the coverage.
-- `compare` gives a score exactly when some weight was compared and the coverage reaches the minimum.
-- A ranking is in order of score, has no match under the minimum coverage, and has as many matches
-  as the limit and the incomparable candidates leave. The step that applies the limit drops nobody
-  who beats a match that it keeps.
-- The steps between two cyclic values are counted the shorter way around. The last value is one step
-  from the first, and whole turns change nothing.
-- Each field's similarity is from 0 to 1.
+- **Parts.** Each part of a comparison has its field's name and weight, and the similarity that the
+  table above gives for the two records, from 0 to 1. A field is reported as missing exactly when a
+  record lacks it, along with which one.
+- **Scores.** A score is the weighted mean of the parts that were compared, and is from 0 to 1. Each
+  contribution is its part's term of that mean. A missing field adds nothing, so a pair that agrees
+  on nothing scores 0 if it has a score, however many gaps it has.
+- **Coverage.** Only the fields that were compared count toward it. There's a score exactly when some
+  weight was compared and the coverage reaches the minimum.
+- **Rankings.** Each match has the score, coverage and parts that `compare` gives its candidate, and
+  the incomparable list has exactly the candidates that `compare` gives no score. Nobody is listed
+  twice. The matches are in order, including ties, there are as many as the limit allows, and nobody
+  who's left out comes before one that's shown.
+- **Cyclic values.** In the similarity that `compare` reports, the last value is as near to the first
+  as the second is, and whole turns change nothing.
+- **Refusals.** `compare` and `rank` fail exactly when a record has a number that isn't finite or an
+  unknown grade.
+- **Fitting** keeps the fields and the minimum coverage as they were given, apart from the spans.
 
-The proofs about `compare` and `rank` cover calls that succeed, and are checked with Int as the
-record type.
+The proofs stop here:
+- They take a number's span as given, and its formula leaves out a span whose ends are the same up to
+  rounding, or more than the largest F64 apart.
+- Formulas are proved as they're worked out in floating point, with no bound on the rounding.
+- They're checked with Int as the record type, and with the demo's and the benchmark's records.
+- They say nothing of a call that panics. Two assumptions are checked at run time: that there are
+  under 2^31 fields, and that a field only compares values that it read itself.
 
-That a score is from 0 to 1 is checked on every call. The rest is only tested, mostly on generated
-records against the plain model in tests/model.tests: each kind's formula, that the score is the sum
-of the contributions, that a ranking's entries are what `compare` gives, the order of ties, that
-units don't matter, the limit on outliers, and which inputs are refused.
+## What's only tested
+Most of these are tested on generated records, some against the plain model in tests/model.tests.
+- How a span is fitted, and so the limit on outliers, and the two kinds of span named above.
+- That units don't matter. A conversion that itself rounds away a difference, as adding 32 does to 0
+  and 1e-17, changes the data, and can change scores.
+- That the contributions add up to the score, up to rounding, and that a score is the same either
+  way round.
+- That `Field.number` and the others declare what they're asked to, and their defaults.
+- Which setups and reference records `fit` refuses, and what each failure holds and says.
