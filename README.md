@@ -123,7 +123,8 @@ The proofs stop here:
 
 ## What's only tested
 Most of these are tested on generated records, some against the plain model in tests/model.tests.
-- How a span is fitted, and so the limit on outliers, and the two kinds of span named above.
+- How a span is fitted, and so the limit on outliers. Also the two kinds of span named above, and
+  which differences count as rounding.
 - That units don't matter. A conversion that itself rounds away a difference, as adding 32 does to 0
   and 1e-17, changes the data, and can change scores.
 - That the contributions add up to the score, up to rounding, and that a score is the same either

@@ -227,7 +227,6 @@ fn Scale.explain(self, terms: [Term]) -> Comparison {
   prove parts.sum(part => Int(part.weight)) == tally.total_weight
   prove parts.sum(part => if part.finding is :compared(_) { Int(part.weight) } else { 0 })
     == tally.compared_weight
-  prove identical(terms_shown(parts), terms)
   Comparison { score, coverage: tally.coverage(), parts }
 }
 

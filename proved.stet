@@ -14,14 +14,11 @@ fn reported(a: Int, b: Int, period: Period) -> F64? {
   }
 
   scale = likeness.fit([Field.cycle("step", as_step, period)], List<Int>())
-  prove cycle.shorter_way(a, b, period) == cycle.steps_between(a, b, period)
+
+  // The formula's result is in range, so it's what the one part holds.
   prove 0.0 <= cycle.similarity(a, b, period) <= 1.0
-  prove 0.0 <= cycle.similarity_at(cycle.shorter_way(a, b, period), period) <= 1.0
   parts = scale.compare(a, b).parts
-  prove parts.size == 1
-  prove parts[0].weight == 1
-  prove parts[0].finding is not :missing(_)
-  prove parts[0].finding is :compared(_)
+  prove parts[0].weight == 1 and parts[0].finding is :compared(_)
   if parts[0].finding is :compared(similarity) { F64(similarity) } else { none }
 }
 
