@@ -43,6 +43,11 @@ test "a few is up to the square root of the count, and up to a quarter" {
   }
 }
 
+test "values that are over a quarter of the reference are its variation, even at both ends" {
+  values = [-9999.0, 1.0] + List.filled(5, 2.0) + [9999.0, 9999.0]
+  expect span_of(values) == Span { low: -9999.0, high: 9999.0 }
+}
+
 type Repeats = Size where it <= 150
 type Offset = Int where -3 <= it <= 3
 
