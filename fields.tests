@@ -131,3 +131,13 @@ test "a set that's known to be empty isn't a missing one" {
   expect scale.compare(nothing, nothing).score == 1.0
   expect scale.compare(nothing, none).score is none and scale.compare(none, none).score is none
 }
+
+fn split_tags(cell: Text) -> List<Text>? { cell.split(';').map(tag => Text(tag)) }
+
+test "a set that was split from a blank cell is missing" {
+  scale = fit([Field.set("tags", split_tags)], [])
+  blank = Text(each("", ";"))
+  expect scale.compare(blank, blank).score is none
+  expect scale.compare(blank, "garden").parts[0].finding == :missing(:target)
+  expect scale.compare("garden;", "garden").score == 1.0
+}
