@@ -158,7 +158,10 @@ spec fn Field.is_missing_in(self, record: R) -> Bool {
     :number(extract, _) => extract(record) is none
     :category(extract) | :grade(extract, _) => extract(record) is none or extract(record) == ""
     :cycle(extract, _) => extract(record) is none
-    :set(extract) => extract(record) is none
+    :set(extract) => {
+      given = extract(record) else return true
+      given.has("") and every label in given { label == "" }
+    }
   }
 }
 

@@ -128,3 +128,31 @@ test "the contributions add up to the score, whichever record comes first" (
   expect total.is_near(comparison.score else 0.0, 1e-15)
   expect scale.compare(y, x).score == comparison.score
 }
+
+data Form { color: Text?, size: Text?, tags: List<Text>? }
+
+fn form_color(form: Form) -> Text? { form.color }
+fn form_size(form: Form) -> Text? { form.size }
+fn form_tags(form: Form) -> List<Text>? { form.tags }
+
+type Blanks = Size where 1 <= it <= 5
+
+test "a record that was left blank is like no other, whatever kind of field reads it" (
+  blanks: Blanks,
+  shade: Text?,
+  tags: List<Text>?,
+) {
+  fields = [
+    Field.category("color", form_color),
+    Field.grade("size", form_size, ["small", "large"]),
+    Field.set("tags", form_tags),
+  ]
+
+  scale = fit(fields, [], min_coverage: 0.0)
+  blank = Form { color: "", size: "", tags: List.filled(blanks, Text("")) }
+  unknown = Form { color: none, size: none, tags: none }
+  other = Form { color: shade, size: each(none, some(""), some("small")), tags }
+  expect scale.rank(blank, [blank, other]).matches.is_empty()
+  expect scale.compare(blank, other) == scale.compare(unknown, other)
+  expect scale.compare(other, blank) == scale.compare(other, unknown)
+}
