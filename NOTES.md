@@ -31,7 +31,7 @@
 ## Other rules
 - A field of weight 0 is shown in results, but counts toward neither the score nor the coverage.
 - An incomparable pair shows each field's similarity, but all its contributions are 0.
-- A set ignores order, repeats and empty labels.
+- A set ignores order, repeats, and empty labels that are beside real ones.
 - Where a reference never varies, numbers that differ only by rounding, such as 0.3 and 0.1 + 0.2,
   match.
 - Scores that differ only by rounding aren't a tie, so a change of units may swap such candidates.

@@ -71,7 +71,8 @@ Each field that both records have gets a similarity from 0 to 1.
 
 - **The score** is the weighted mean of those similarities. Weights are whole numbers, 1 by default,
   and only their ratios matter. A part's `contribution` is its share of the score.
-- **A missing value** is `none`, or an empty text for a category or a grade. Its field is left out
+- **A missing value** is `none`, an empty text for a category or a grade, or for a set a list of
+  one or more empty texts and nothing else, as splitting a blank cell gives. Its field is left out
   of the mean, and its part's `finding` says which record lacks it.
 - **The coverage** is the share of the total weight that was compared. If it's 0 or under
   `min_coverage`, the pair is incomparable. `score * coverage` is what the score would be if every

@@ -55,7 +55,8 @@ pub fn Field.cycle(
 
 // Any number of labels, such as tags. Similarity is the share of either record's labels that both
 // have, ignoring order, repeats and empty texts. An empty list says that the record is known to
-// have no labels, so two of those agree. Return none if they aren't known.
+// have no labels, so two of those agree. Return none if they aren't known. A list that has only
+// empty texts, as splitting a blank cell gives, is missing too.
 pub fn Field.set(take name: Text, take extract: fn(R) -> List<Text>?, weight: u32 = 1) -> Field<R> {
   Field { name, weight, kind: :set(extract) }
 }
@@ -97,13 +98,18 @@ fn Field.value_in(self, record: R, origin: Origin) -> Value? {
         else fail BadValue { field: @name, origin, reason: :unknown_grade(grade) })
     }
     :cycle(extract, _) => :cycle(try extract(record))
-    :set(extract) => :set(Labels.of(try extract(record)))
+    :set(extract) => :set(Labels.of(try unless_all_empty(try extract(record))))
   }
 }
 
 // Files and forms give an empty text for what was left out, and two of those mustn't agree.
 fn unless_empty(take label: Text?) -> Text? {
   if label == "" { none } else { label }
+}
+
+// Splitting such a text gives a list of empty labels, which isn't a list that's known to have none.
+fn unless_all_empty(take given: List<Text>) -> List<Text>? {
+  if not given.is_empty() and given.all(label => label == "") { none } else { given }
 }
 
 fn Field.term(self, target: Value?, other: Value?) -> Term {

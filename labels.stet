@@ -10,7 +10,7 @@ pub type Labels { pub readonly sorted: List<Text> }
 pub fn Labels.of(take labels: List<Text>) -> Labels {
   claim identical(result.sorted, members_of(old labels))
 
-  // Splitting an empty text gives one empty label, which two records mustn't be said to share.
+  // A stray separator leaves an empty label, which two records mustn't be said to share.
   labels.retain(label => not label.is_empty())
   labels.sort()
   labels.dedup()
