@@ -130,3 +130,8 @@ test "any numbers give a similarity that's symmetric, and 1 for the same" (
   span = Span.fit(values) else return
   expect span.similarity(a, a) == 1.0 and span.similarity(a, b) == span.similarity(b, a)
 }
+
+test "a usual value that's too small to halve exactly is still the median" {
+  values = List.filled(20, 1e-310) + [101e-310]
+  expect span_of(values) == Span { low: 1e-310, high: 101e-310 }
+}
