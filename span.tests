@@ -135,3 +135,23 @@ test "a usual value that's too small to halve exactly is still the median" {
   values = List.filled(20, 1e-310) + [101e-310]
   expect span_of(values) == Span { low: 1e-310, high: 101e-310 }
 }
+
+// With these powers of two, the numbers below reach both ends of F64's range and are still exact.
+type Exponent = Int where -1074 <= it <= 1015
+
+test "a span is in the same place in any units that convert exactly" (
+  usual: i8,
+  repeats: Repeats,
+  others: List<i8>,
+  exponent: Exponent,
+) {
+  // They're odd, so that a median between two of them is exact too.
+  values = (List.filled(repeats + 1, usual) + others).map(half => 2.0 * F64(half) + 1.0)
+  expected = span_of(values)
+  unit = 1.0.ldexp(each(-1074, exponent, 1015))
+  span = span_of(values.map(value => value * unit))
+
+  // A fence can fall halfway between two of the smallest numbers.
+  expect (span.low - expected.low * unit).abs() <= F64.from_bits(1)
+  expect (span.high - expected.high * unit).abs() <= F64.from_bits(1)
+}
