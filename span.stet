@@ -48,9 +48,11 @@ fn fences(values: [F64]) -> (F64, F64) {
   lower_quartile = values[values.size / 4]
   upper_quartile = values[last - values.size / 4]
 
+  // If the middle values are equal, this is exactly that value, however small it is.
+  median = values[last / 2] + (values[values.size / 2] - values[last / 2]) / 2.0
+
   // Where most values are the same, as with the area of a pool, the quartiles say nothing about
   // how the rest vary. For values that are all different, the quartiles' distance is the larger.
-  median = values[last / 2] / 2.0 + values[values.size / 2] / 2.0
   spread = max(upper_quartile - lower_quartile, typical_departure(values, median))
 
   (lower_quartile - fence * spread, upper_quartile + fence * spread)
