@@ -48,3 +48,13 @@ test "a bad candidate is refused, even if it wouldn't have been shown" {
     reason: :not_finite,
   }
 }
+
+fn as_words(words: List<Text>) -> List<Text>? { words }
+
+test "a target with many labels isn't read through for each candidate" {
+  count = 200_000
+  target = List.filled_by(count - 1, at => "word {at}") + ["zebra"]
+  candidates: List<List<Text>> = List.filled(count, ["zebra"])
+  ranking = fit([Field.set("words", as_words)], []).rank(target, candidates, limit: 1)
+  expect ranking.matches.map(found => (found.position, found.score)) == [(0, 1.0 / F64(count))]
+}
