@@ -58,3 +58,19 @@ test "a target with many labels isn't read through for each candidate" {
   ranking = fit([Field.set("words", as_words)], []).rank(target, candidates, limit: 1)
   expect ranking.matches.map(found => (found.position, found.score)) == [(0, 1.0 / F64(count))]
 }
+
+// Work for each candidate that grew with the target would take billions of steps here, which is
+// far over a test's time limit.
+test "a small candidate is cheap, wherever its labels fall among a large target's" {
+  count = 100_000
+  (words, shared_count) =
+    each(("a z", 0), ("m50000! z", 0), ("a m99999", 1), ("m00000 m99999", 2), ("m50000 m50001", 2))
+
+  target = List.filled_by(count, at => "m{at.zero_pad(5)}")
+  candidates = List.filled(count, words.words().map(word => Text(word)))
+  ranking = fit([Field.set("words", as_words)], []).rank(target, candidates)
+  expect ranking.matches.size == count
+  expect ranking.matches.all(
+    found => found.score == F64(shared_count) / F64(count + 2 - shared_count)
+  )
+}
