@@ -22,31 +22,29 @@ pub fn Labels.of(take labels: List<Text>) -> Labels {
 pub fn Labels.similarity(self, other: Labels) -> Similarity {
   claim identical(result, jaccard(@sorted, other.sorted))
 
-  in_both = count_in_both(@sorted, other.sorted)
+  // In a ranking, self is the target, which mustn't be read through for every candidate.
+  in_both = count_in_both(other.sorted, @sorted)
   in_either = @sorted.size + other.sorted.size - in_both
   if in_either == 0 { 1.0 } else { fraction(in_both, in_either) }
 }
 
+// Looks for each of a's labels in b by binary search, so that b's size costs little.
 fn count_in_both(a: [Text], b: [Text]) -> Size {
   proved require is_ascending(a) and is_ascending(b)
   claim result <= min(a.size, b.size)
   claim result == a.count(label => b.has(label))
 
-  var count = 0, i = 0, j = 0
-  while i < a.size and j < b.size {
-    decreases a.size - i + b.size - j
-    invariant count == a[..i].count(label => b.has(label))
+  var count = 0, j = 0
+  for i, label in a {
+    invariant count <= j <= b.size
+    invariant count == a[..i].count(earlier => b.has(earlier))
     invariant every k in 0..j {
       every m in i..a.size { b[k] < a[m] }
     }
 
-    if a[i] == b[j] {
+    j += b[j..].partition_point(other => other < label)
+    if j < b.size and b[j] == label {
       count += 1
-      i += 1
-      j += 1
-    } else if a[i] < b[j] {
-      i += 1
-    } else {
       j += 1
     }
   }
@@ -74,6 +72,6 @@ pub spec fn members_of(labels: [Text]) -> [Text] {
 
 // Jaccard's index of two lists that have no repeats.
 pub spec fn jaccard(a: [Text], b: [Text]) -> F64 {
-  in_both = a.count(label => b.has(label))
+  in_both = b.count(label => a.has(label))
   if a.size + b.size == 0 { 1.0 } else { float_of(in_both) / float_of(a.size + b.size - in_both) }
 }
