@@ -156,3 +156,18 @@ test "a record that was left blank is like no other, whatever kind of field read
   expect scale.compare(blank, other) == scale.compare(unknown, other)
   expect scale.compare(other, blank) == scale.compare(other, unknown)
 }
+
+fn scaled(value: Int, factor: F64) -> F64? { F64(value) * factor }
+
+test "each numeric field gets its own span, from the whole of a large reference" {
+  fields = [Field.number("size in mm", scaled(_, 1000.0)), Field.number("size", scaled(_, 1.0))]
+  scale = fit(fields, List.filled_by(100_000, at => Int(at)))
+  expect scale.span("size") == Span { low: 0.0, high: 99_999.0 }
+  expect scale.span("size in mm") == Span { low: 0.0, high: 99_999_000.0 }
+}
+
+test "a bad declaration is refused wherever it is among the fields" {
+  var fields = shirt_fields()
+  fields.insert(each(0..=2), Field.grade("shade", color, ["red"], weight: each(0, 1)))
+  expect fit(fields, []) fails SetupError.too_few_grades("shade")
+}

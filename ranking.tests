@@ -49,6 +49,10 @@ test "a bad candidate is refused, even if it wouldn't have been shown" {
   }
 }
 
+test "a bad target is named as the target, even with no candidates" {
+  expect bolt_scale().rank(Bolt { length: F64.nan() }, []) fails BadValue { origin: :target, .. }
+}
+
 fn as_words(words: List<Text>) -> List<Text>? { words }
 
 test "a target with many labels isn't read through for each candidate" {
