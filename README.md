@@ -112,7 +112,10 @@ about 0.3 s.
   as the second is, and whole turns change nothing.
 - **Refusals.** `compare` and `rank` fail exactly when a record has a number that isn't finite or an
   unknown grade.
-- **Fitting** keeps the fields and the minimum coverage as they were given, apart from the spans.
+- **Fitting** keeps the fields and the minimum coverage as they were given, apart from the spans. It
+  succeeds exactly when the minimum is from 0 to 1, some field has weight, the names differ, each
+  grade field has two or more grades with none empty or repeated, and the reference's numbers are
+  finite.
 
 The proofs stop here:
 - They take a number's span as given, and its formula leaves out a span whose ends are the same up to
@@ -131,4 +134,5 @@ Most of these are tested on generated records, some against the plain model in t
 - That the contributions add up to the score, up to rounding, and that a score is the same either
   way round.
 - That `Field.number` and the others declare what they're asked to, and their defaults.
-- Which setups and reference records `fit` refuses, and what each failure holds and says.
+- What each failure holds and says.
+- That a target with many labels doesn't slow the ranking of small candidates.

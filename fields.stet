@@ -62,6 +62,8 @@ pub fn Field.set(take name: Text, take extract: fn(R) -> List<Text>?, weight: u3
 }
 
 fn Field.check(self) fails SetupError {
+  claim succeeds == @is_well_declared()
+
   :grade(_, grades) = @kind else return
   if grades.size < 2 { fail :too_few_grades(@name) }
   if grades.has("") { fail :empty_grade(@name) }
@@ -69,11 +71,14 @@ fn Field.check(self) fails SetupError {
 }
 
 fn Field.fitted(self, reference: [R]) -> Field<R> {
+  claim succeeds == @can_fit(reference)
   claim if succeeds { result.is_declared_as(self) }
 
   :number(extract, _) = @kind else return self
   var numbers = List<Finite>()
   for position, record in reference {
+    invariant every done in 0..position { not @is_bad_in(reference[done]) }
+
     if extract(record) is some(number) { numbers.push(@finite(number, :reference(position))) }
   }
 
@@ -148,6 +153,16 @@ fn grade_similarity(a: Size, b: Size, count: Size) -> Similarity {
   require a < count, b < count
 
   if a == b { 1.0 } else { gower.fraction(count - 1 - (a - b).abs(), count - 1) }
+}
+
+spec fn Field.is_well_declared(self) -> Bool {
+  :grade(_, grades) = @kind else return true
+  grades.size >= 2 and not grades.has("") and are_different(grades)
+}
+
+// Fitting reads only the numeric fields.
+spec fn Field.can_fit(self, reference: [R]) -> Bool {
+  @kind is not :number(_, _) or every record in reference { not @is_bad_in(record) }
 }
 
 // Fitting changes nothing about a field but a number's span.

@@ -86,6 +86,13 @@ pub fn fit<R>(fields: [Field<R>], reference: [R], min_coverage: F64 = 0.5) -> Sc
       and every at, field in fields { result.fields[at].is_declared_as(field) }
   }
 
+  // It refuses just the setups that make no sense, and numbers that it can't measure.
+  claim succeeds
+    == (0.0 <= min_coverage <= 1.0
+      and fields.any(field => field.weight > 0)
+      and are_different(fields.map(field => field.name))
+      and every field in fields { field.is_well_declared() and field.can_fit(reference) })
+
   if not (0.0 <= min_coverage <= 1.0) { fail SetupError.min_coverage_out_of_range }
   if fields.all(field => field.weight == 0) { fail SetupError.no_weight }
   if first_repeat(fields.map(field => field.name)) is some(name) {
@@ -97,8 +104,13 @@ pub fn fit<R>(fields: [Field<R>], reference: [R], min_coverage: F64 = 0.5) -> Sc
 }
 
 fn first_repeat(names: [Text]) -> Text? {
+  claim (result is none) == are_different(names)
+
   var seen = Set<Text>()
-  for name in names {
+  for at, name in names {
+    invariant every text: Text { seen.has(text) == names[..at].has(text) }
+    invariant are_different(names[..at])
+
     if not seen.add(name) { return name }
   }
 
@@ -228,6 +240,12 @@ fn Scale.explain(self, terms: [Term]) -> Comparison {
   prove parts.sum(part => if part.finding is :compared(_) { Int(part.weight) } else { 0 })
     == tally.compared_weight
   Comparison { score, coverage: tally.coverage(), parts }
+}
+
+spec fn are_different(names: [Text]) -> Bool {
+  every j in 0..names.size {
+    every i in 0..j { names[i] != names[j] }
+  }
 }
 
 spec fn is_coverage_of(coverage: F64, parts: [Part]) -> Bool {

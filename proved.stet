@@ -8,6 +8,7 @@ fn as_step(value: Int) -> Int? { value }
 
 // Declares a cyclic field, fits it, and returns the similarity that a comparison reports.
 fn reported(a: Int, b: Int, period: Period) -> F64? {
+  claim succeeds
   claim if succeeds {
     result is some(similarity)
       and identical(similarity, cycle.similarity_at(cycle.shorter_way(a, b, period), period))
