@@ -1,6 +1,13 @@
 # Notes
 
 ## Open questions
+- **May a caller state a number's precision?** Without it, rule 3 fails where a field's usual value
+  is noisy. Take a hundred readings of 293.15 K, one that's a last bit higher, and 298.15, 303.15 and
+  308.15. Then 298.15 scores 0.93 against 299.15, but 0 in Celsius. Moving the allowance for rounding
+  only moves the fault, since noise beside real values looks just like real values beside huge
+  outliers, which rule 4 protects. The choices are a precision or a span from the caller, or plain
+  Tukey fences, under which a field that's mostly 0 only matches exactly. For now, README.md tells
+  callers to round.
 - **Should a gap cost a record its place?** As in Gower's formula, a missing field is left out of
   the score, so it's neither agreement nor disagreement. A thin record that matches on what it has
   can then outrank a full one that nearly matches. The minimum coverage limits this, and of two
@@ -8,7 +15,10 @@
 - **How little shared information is too little?** The spec gives no figure. It's less than half of
   the total weight, unless the caller chooses another share.
 - **Are two empty sets alike?** Here they are, since a caller says "unknown" with `none`, and an
-  empty set means "known to have nothing". Gower leaves such a pair out.
+  empty set means "known to have nothing". Gower leaves such a pair out. A caller who splits a
+  blank cell with `words()` gets an empty list, and so has to return `none` for it.
+- **Is a text of only spaces missing?** Here it's a label like any other, so two of them agree. The
+  alternative is to treat it as an empty text.
 - **How many extreme numbers are "a few"?** The spec gives no figure. It's up to the square root of
   the number of reference values, and up to a quarter of them, so none of three and 10 of 100. More
   than that can be taken as the field's real variation.
@@ -21,7 +31,8 @@
 ## Rules that must always hold
 1. A missing value never counts as agreement.
 2. A pair with too little in common is reported as incomparable, and never gets a score or a rank.
-3. Changing a numeric field's units doesn't change a score beyond rounding.
+3. Changing a numeric field's units doesn't change a score beyond rounding. The first open question
+   is a case where this isn't met.
 4. A few extreme numbers can't flatten the differences between the ordinary ones in a reference,
    however often those repeat, or cost more than their own field's weight.
 5. Cyclic values wrap exactly, so December is one month from January.
@@ -34,7 +45,8 @@
 - A set ignores order, repeats, and empty labels that are beside real ones.
 - Where a reference never varies, numbers that differ only by rounding, such as 0.3 and 0.1 + 0.2,
   match.
-- Scores that differ only by rounding aren't a tie, so a change of units may swap such candidates.
+- Scores that differ only by rounding aren't a tie, so a change of units may swap such candidates,
+  and a thinner record may come first by a last bit.
 - Fitting reads only the numeric fields, so an unknown grade is refused when its record is compared.
 - One bad value fails a whole ranking, even in a candidate that the limit would have left out.
 - Fields need different names. A grade field needs at least two grades, with none empty or repeated,

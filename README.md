@@ -91,6 +91,13 @@ Each field that both records have gets a similarity from 0 to 1.
   - If there are none, the field isn't compared, and its finding is `:no_scale`.
   - More than a few outliers set the span if they're over a quarter of the values at one end, or
     most of the values that differ from the median. With under four values, one is over a quarter.
+  - If only a few values differ from the usual one, the nearest of them limits the span. A hundred 0s
+    with 0.1, 20, 30 and 40 give a span of 0 to 0.45, so 30 and 31 are nothing alike.
+
+**Round computed numbers to the precision that they really have.** Numbers count as the same only
+if they differ by at most 1.8e-15 of their size. More noise than that in a field's usual value, as
+in 9.99999999999998 for 10 or 1e-17 for 0, is taken for real variation, and can shrink the span to
+almost nothing. A change of units can move noise across that line, and so change scores a lot.
 
 Ranking reads every candidate. bench/main.stet picks the best 10 of a million five-field records in
 about 0.3 s.
@@ -129,8 +136,7 @@ The proofs stop here:
 Most of these are tested on generated records, some against the plain model in tests/model.tests.
 - How a span is fitted, and so the limit on outliers. Also the two kinds of span named above, and
   which differences count as rounding.
-- That units don't matter. A conversion that itself rounds away a difference, as adding 32 does to 0
-  and 1e-17, changes the data, and can change scores.
+- That units don't matter, apart from the noisy numbers described above.
 - That the contributions add up to the score, up to rounding, and that a score is the same either
   way round.
 - That `Field.number` and the others declare what they're asked to, and their defaults.
