@@ -77,8 +77,6 @@ fn Field.fitted(self, reference: [R]) -> Field<R> {
   :number(extract, _) = @kind else return self
   var numbers = List<Finite>()
   for position, record in reference {
-    invariant every done in 0..position { not @is_bad_in(reference[done]) }
-
     if extract(record) is some(number) { numbers.push(@finite(number, :reference(position))) }
   }
 

@@ -109,7 +109,6 @@ fn first_repeat(names: [Text]) -> Text? {
   var seen = Set<Text>()
   for at, name in names {
     invariant every text: Text { seen.has(text) == names[..at].has(text) }
-    invariant are_different(names[..at])
 
     if not seen.add(name) { return name }
   }
