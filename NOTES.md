@@ -8,20 +8,8 @@
   outliers, which rule 4 protects. The choices are a precision or a span from the caller, or plain
   Tukey fences, under which a field that's mostly 0 only matches exactly. For now, README.md tells
   callers to round.
-- **Should a gap cost a record its place?** As in Gower's formula, a missing field is left out of
-  the score, so it's neither agreement nor disagreement. A thin record that matches on what it has
-  can then outrank a full one that nearly matches. The minimum coverage limits this, and of two
-  equal scores the fuller record comes first.
-- **How little shared information is too little?** The spec gives no figure. It's less than half of
-  the total weight, unless the caller chooses another share.
-- **Are two empty sets alike?** Here they are, since a caller says "unknown" with `none`, and an
-  empty set means "known to have nothing". Gower leaves such a pair out. A caller who splits a
-  blank cell with `words()` gets an empty list, and so has to return `none` for it.
 - **Is a text of only spaces missing?** Here it's a label like any other, so two of them agree. The
   alternative is to treat it as an empty text.
-- **How many extreme numbers are "a few"?** The spec gives no figure. It's up to the square root of
-  the number of reference values, and up to a quarter of them, so none of three and 10 of 100. More
-  than that can be taken as the field's real variation.
 - **What is extreme when nearly all values are the same?** Without units, a hundred 2s with a 3 and
   two 9999s look like a town with one tiny pool and two real ones. Rule 4 decides it: if only a few
   values differ from the usual one, the nearest sets the span. So one that's very near makes the
@@ -40,6 +28,12 @@
 7. A ranking puts the most alike first, and leaves out nobody who beats a record that it shows.
 
 ## Other rules
+- Too little in common is less than half of the total weight, unless the caller chooses another share.
+- Two sets that are known to be empty agree. A caller says "unknown" with `none`, so one who splits a
+  blank cell with `words()`, and gets an empty list, has to return `none` for it.
+- "A few" extreme numbers is up to the square root of the number of reference values, and up to a
+  quarter of them, so none of three and 10 of 100. More can be taken as the field's real variation.
+- A gap doesn't cost a record its place: a thin record with a higher score comes before a fuller one.
 - A field of weight 0 is shown in results, but counts toward neither the score nor the coverage.
 - An incomparable pair shows each field's similarity, but all its contributions are 0.
 - A set ignores order, repeats, and empty labels that are beside real ones.
