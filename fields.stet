@@ -20,8 +20,13 @@ type Value = number(Finite) | category(Text) | grade(Size) | cycle(Int) | set(La
 
 // A measurement in any units, such as an area or a price. Similarity falls evenly from 1 for equal
 // numbers to 0 for numbers that differ by the field's Span or more. NaN and infinity are refused.
-pub fn Field.number(take name: Text, take extract: fn(R) -> F64?, weight: u32 = 1) -> Field<R> {
-  Field { name, weight, kind: :number(extract, none) }
+pub fn Field.number(
+  take name: Text,
+  take extract: fn(R) -> F64?,
+  weight: u32 = 1,
+  span: Span? = none,
+) -> Field<R> {
+  Field { name, weight, kind: :number(extract, span) }
 }
 
 // A label that's either the same or different, such as a color. An empty text is missing.

@@ -4,8 +4,12 @@ fn as_label(value: Text?) -> Text? { value }
 fn as_step(value: Int?) -> Int? { value }
 fn as_labels(value: List<Text>?) -> List<Text>? { value }
 
-fn number_scale(reference: [F64?]) -> Scale<F64?> {
-  fit([Field.number("size", as_number)], reference)
+fn number_scale(reference: [F64?], span: Span? = none) -> Scale<F64?> {
+  fit([Field.number("size", as_number, span: span)], reference)
+}
+
+fn Scale.scores(self, a: R, b: R, expected: F64) -> Bool {
+  @compare(a, b).score is some(score) and score.is_near(expected, 1e-14)
 }
 
 test "a number is scaled by the reference records that have one" {
@@ -55,6 +59,28 @@ test "small differences between large numbers count in full" {
   start = each(0.0, 1.8e9, -1.8e12, 1e14)  // Such as times, counted from long ago.
   scale = number_scale([start, start + 1.0, start + 4.0, start + 8.0])
   expect scale.compare(start + 1.0, start + 3.0).score == 0.75
+}
+
+test "with a stated span, noise in the usual value can't make the units matter" {
+  meters = List.filled(100, 10.0) + [9.999999999999982, 20.0, 30.0, 40.0]
+  unit = each(1.0, 100.0)
+  span = Span { low: 10.0 * unit, high: 40.0 * unit }
+  scale = number_scale(meters.map(length => some(length * unit)), span)
+  expect scale.scores(30.0 * unit, 31.0 * unit, 29.0 / 30.0)
+  expect scale.span("size") == span
+}
+
+fn twos_and_outliers() -> List<F64?> { List.filled(100, some(2.0)) + List.filled(2, some(9999.0)) }
+
+test "a stated span holds with outliers or no reference, and for values outside it" {
+  scale = number_scale(each(twos_and_outliers(), List<F64?>()), Span { low: 0.0, high: 10.0 })
+  expect scale.scores(2.0, 10.0, 0.2)
+  expect scale.scores(2.0, 9999.0, 0.0)
+  expect scale.scores(9998.0, 9999.0, 0.9)
+}
+
+test "without a stated span, outliers that are the only variation set it" {
+  expect number_scale(twos_and_outliers()).scores(2.0, 10.0, 1.0 - 8.0 / 9997.0)
 }
 
 fn grade_scale(grades: List<Text> = ["F", "D", "C", "B", "A"]) -> Scale<Text?> {
