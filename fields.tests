@@ -83,6 +83,37 @@ test "without a stated span, outliers that are the only variation set it" {
   expect number_scale(twos_and_outliers()).scores(2.0, 10.0, 1.0 - 8.0 / 9997.0)
 }
 
+type Width = Int where 1 <= it <= 255
+
+// The last two offsets leave a span so narrow that a fitted one would be taken for rounding.
+test "a stated span gives the same score with any reference, in any units" (
+  reference: List<Finite?>,
+  low: i8,
+  width: Width,
+  a: i8,
+  b: i8,
+) {
+  (factor, offset) = each(
+    (1.0, 0.0),
+    (10.7639, 0.0),
+    (1.8, 32.0),
+    (-0.3, 273.15),
+    (F64.from_bits(1), 0.0),
+    (4e305, 0.0),
+    (1.0, 8e15),
+    (-1.0, -8e15),
+  )
+
+  ends = [F64(low), F64(low + width)].map(end => end * factor + offset).sorted()
+  span = Span { low: ends[0], high: ends[1] }
+  scale = number_scale(reference.map(value => value.map(number => F64(number))), span)
+  expect scale.span("size") == span
+
+  expected = max(1.0 - (F64(a) - F64(b)).abs() / F64(width), 0.0)
+  score = scale.compare(F64(a) * factor + offset, F64(b) * factor + offset).score
+  expect score is some(converted) and converted.is_near(expected, 1e-11)
+}
+
 fn grade_scale(grades: List<Text> = ["F", "D", "C", "B", "A"]) -> Scale<Text?> {
   fit([Field.grade("mark", as_label, grades)], [])
 }

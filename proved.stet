@@ -1,7 +1,7 @@
 // Rules that take several calls to state. They use only what a caller can.
 
 import ./cycle
-import ./likeness { Field, Period, Scale }
+import ./likeness { Field, Period, Scale, Span }
 
 // A record is just its one value.
 fn as_step(value: Int) -> Int? { value }
@@ -55,6 +55,35 @@ pub proof fn whole_turns_change_no_similarity(
   }
 
   cycle.whole_turns_change_nothing(a, turned, turns, b, period)
+}
+
+fn as_number(value: F64) -> F64? { value }
+
+// Declares a number with a stated span, fits it, and returns the similarity that a comparison
+// reports. The reference has no part in that, however narrow the span or far outside it a and b
+// are.
+pub fn reported_within(span: Span, reference: [F64], a: F64, b: F64) -> F64? {
+  spec width = span.high - span.low
+  claim succeeds
+    == (span.low.is_finite()
+      and span.high.is_finite()
+      and span.low < span.high
+      and a.is_finite()
+      and b.is_finite()
+      and every value in reference { value.is_finite() })
+
+  claim if succeeds and width.is_finite() {
+    result is some(similarity)
+      and identical(
+        similarity,
+        if (a - b).abs() < width { 1.0 - (a - b).abs() / width } else { 0.0 },
+      )
+  }
+
+  scale = likeness.fit([Field.number("size", as_number, span: span)], reference)
+  prove identical(scale.span("size"), some(span))
+  parts = scale.compare(a, b).parts
+  if parts[0].finding is :compared(similarity) { F64(similarity) } else { none }
 }
 
 // Whatever a ranking says about a candidate is what comparing that candidate says.

@@ -1,6 +1,6 @@
 // Compares the package with a plain model that's written from the README, and shares no code with
 // it.
-import likeness { Field, Scale }
+import likeness { Field, Scale, Span }
 
 // There are few values of each kind, so that records often agree.
 type Word = a | b | c | d
@@ -8,7 +8,9 @@ data Item { size: i8?, color: Word?, grade: Word?, hour: i8?, tags: List<Word>? 
 type Weight = u32 where it <= 4
 type Percent = Int where 0 <= it <= 100
 
-data Setup { weights: [Weight; 5], min_percent: Percent, reference: List<Item> }
+data Ends { low: i8, high: i8 } where low < high
+
+data Setup { weights: [Weight; 5], min_percent: Percent, stated: Ends?, reference: List<Item> }
   where weights.any(weight => weight > 0)
 
 fn size(item: Item) -> F64? { item.size.map(size => F64(size)) }
@@ -18,8 +20,9 @@ fn hour(item: Item) -> Int? { Int(try item.hour) }
 fn tags(item: Item) -> List<Text>? { (try item.tags).map(tag => Text(tag.name)) }
 
 fn Setup.scale(self) -> Scale<Item> {
+  span = @stated.map(ends => Span { low: F64(ends.low), high: F64(ends.high) })
   fields = [
-    Field.number("size", size, @weights[0]),
+    Field.number("size", size, @weights[0], span),
     Field.category("color", color, @weights[1]),
     Field.grade("grade", grade, ["a", "b", "c", "d"], @weights[2]),
     Field.cycle("hour", hour, 24, @weights[3]),
@@ -29,8 +32,10 @@ fn Setup.scale(self) -> Scale<Item> {
   likeness.fit(fields, @reference, F64(@min_percent) / 100.0)
 }
 
-fn size_distance(reference: [Item], x: Item, y: Item) -> F64? {
+fn size_distance(reference: [Item], x: Item, y: Item, stated: Ends? = none) -> F64? {
   gap = F64((Int(try x.size) - Int(try y.size)).abs())
+  if stated is some(ends) { return min(gap / (F64(ends.high) - F64(ends.low)), 1.0) }
+
   sizes = reference.filter_map(item => item.size).map(size => F64(size)).sorted()
   (least, most) = (try sizes.first(), try sizes.last())
   if least == most { return min(gap, 1.0) }
@@ -78,7 +83,7 @@ fn tags_distance(x: Item, y: Item) -> F64? {
 
 test "a comparison agrees with the model" (setup: Setup, x: Item, y: Item) {
   distances = [
-    size_distance(setup.reference, x, y),
+    size_distance(setup.reference, x, y, setup.stated),
     color_distance(x, y),
     grade_distance(x, y),
     hour_distance(x, y),
