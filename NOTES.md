@@ -1,28 +1,18 @@
 # Notes
 
 ## Open questions
-- **May a caller state a number's precision?** Without it, rule 3 fails where a field's usual value
-  is noisy. Take a hundred readings of 293.15 K, one that's a last bit higher, and 298.15, 303.15 and
-  308.15. Then 298.15 scores 0.93 against 299.15, but 0 in Celsius. Moving the allowance for rounding
-  only moves the fault, since noise beside real values looks just like real values beside huge
-  outliers, which rule 4 protects. The choices are a precision or a span from the caller, or plain
-  Tukey fences, under which a field that's mostly 0 only matches exactly. For now, README.md tells
-  callers to round.
 - **Is a text of only spaces missing?** Here it's a label like any other, so two of them agree. The
   alternative is to treat it as an empty text.
-- **What is extreme when nearly all values are the same?** Without units, a hundred 2s with a 3 and
-  two 9999s look like a town with one tiny pool and two real ones. Rule 4 decides it: if only a few
-  values differ from the usual one, the nearest sets the span. So one that's very near makes the
-  span narrow, and scores too low rather than too high. If the only values that differ are all huge,
-  as with a hundred 2s and two 9999s, they look like a rare yes in a yes-or-no field, and do set it.
 
 ## Rules that must always hold
 1. A missing value never counts as agreement.
 2. A pair with too little in common is reported as incomparable, and never gets a score or a rank.
-3. Changing a numeric field's units doesn't change a score beyond rounding. The first open question
-   is a case where this isn't met.
+3. Changing a numeric field's units doesn't change a score beyond rounding. Where its span is
+   stated, that holds whatever the reference is, since the reference has no effect on the field's
+   similarity. A fitted span has the limit that README.md gives, for noise in the usual value.
 4. A few extreme numbers can't flatten the differences between the ordinary ones in a reference,
-   however often those repeat, or cost more than their own field's weight.
+   however often those repeat, or cost more than their own field's weight. If the ordinary ones
+   don't vary at all, the extreme ones do set a fitted span.
 5. Cyclic values wrap exactly, so December is one month from January.
 6. A score is from 0 to 1, whichever record comes first, and the fields' contributions add up to it.
 7. A ranking puts the most alike first, and leaves out nobody who beats a record that it shows.
@@ -37,8 +27,9 @@
 - A field of weight 0 is shown in results, but counts toward neither the score nor the coverage.
 - An incomparable pair shows each field's similarity, but all its contributions are 0.
 - A set ignores order, repeats, and empty labels that are beside real ones.
-- Where a reference never varies, numbers that differ only by rounding, such as 0.3 and 0.1 + 0.2,
-  match.
+- A caller can state a number's span, but not its precision.
+- Where a span is fitted to a reference that never varies, numbers that differ only by rounding, such
+  as 0.3 and 0.1 + 0.2, match.
 - Scores that differ only by rounding aren't a tie, so a change of units may swap such candidates,
   and a thinner record may come first by a last bit.
 - Fitting reads only the numeric fields, so an unknown grade is refused when its record is compared.

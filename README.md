@@ -53,7 +53,7 @@ demo/main.stet is a longer program, with a field of every kind.
 | `fit(fields, reference, min_coverage = 0.5)` | Measures the numeric fields over the reference records, and returns a `Scale`. |
 | `scale.compare(target, other)` | Returns the score (none if incomparable), the coverage and a part for each field. |
 | `scale.rank(target, candidates, limit = none)` | Returns the matches, best first, and all the incomparable candidates. |
-| `scale.span(name)` | Returns the range that a numeric field was fitted to. |
+| `scale.span(name)` | Returns a numeric field's span, whether it was stated or fitted. |
 
 `fit` fails with a `SetupError` if the declarations make no sense. A NaN, an infinity or an unknown
 grade fails the call that reads it with a `BadValue`, which names the field and the record.
@@ -78,7 +78,7 @@ Each field that both records have gets a similarity from 0 to 1.
   `min_coverage`, the pair is incomparable. `score * coverage` is what the score would be if every
   gap hid a complete disagreement.
 - **Equal scores** are ranked by coverage, and then by position.
-- **A number's span** is the range of its reference values, cut off 1.5 spreads beyond each quartile.
+- **A fitted span** is the range of the reference values, cut off 1.5 spreads beyond each quartile.
   The quartiles are the ends of what's left when a quarter of the values, rounded down, is set aside
   from each end. The spread is the distance between them or, if it's more, the median distance from
   the median of the values that aren't at it. That keeps a scale for a field that's mostly 0. That
@@ -86,7 +86,8 @@ Each field that both records have gets a similarity from 0 to 1.
   always leaving one. "A few" is the square root of the number of values or a quarter of it,
   whichever is less, rounded down.
   - So a few outliers can't make the span more than 10 times the range of the other values, as long
-    as those vary at all. If they don't, the outliers are the only variation, and set the span.
+    as those vary at all. If they don't, the outliers are the only variation, and set the span. With
+    a hundred 2s and two 9999s, 2 scores 0.999 against 10.
   - If the reference values are all the same, numbers either match or score 0.
   - If there are none, the field isn't compared, and its finding is `:no_scale`.
   - More than a few outliers set the span if they're over a quarter of the values at one end, or
@@ -94,13 +95,30 @@ Each field that both records have gets a similarity from 0 to 1.
   - If only a few values differ from the usual one, the nearest of them limits the span. A hundred 0s
     with 0.1, 20, 30 and 40 give a span of 0 to 0.45, so 30 and 31 are nothing alike.
 
-**Round computed numbers to the precision that they really have.** Numbers count as the same only
-if they differ by at most 1.8e-15 of their size. More noise than that in a field's usual value, as
-in 9.99999999999998 for 10 or 1e-17 for 0, is taken for real variation, and can shrink the span to
-almost nothing. A change of units can move noise across that line, and so change scores a lot.
+**A fitted span can depend on the units.** In fitting, numbers count as the same only if they differ
+by at most 1.8e-15 of their size. More noise than that in a field's usual value, as in
+9.99999999999998 for 10 or 1e-17 for 0, is taken for real variation, and can shrink the span to
+almost nothing. A change of units can move noise across that line, and so change scores a lot. So
+state the span, or round computed numbers to the precision that they really have.
 
 Ranking reads every candidate. bench/main.stet picks the best 10 of a million five-field records in
 about 0.3 s.
+
+## Stating a span
+A number's span is fitted to the reference, unless you state it in the field's own units:
+```stet
+Field.number("area", area, weight: 3, span: likeness.Span { low: 40.0, high: 240.0 })
+```
+State it when the data can't settle it: when nearly all of a field's values are the same, when
+they're computed and so carry noise, or when the reference has few or none. State it too if scores
+have to stay the same as the reference changes.
+
+- The span is used exactly as given, however narrow, and the reference has no effect on the field's
+  similarity. The field is compared even if the reference has no values for it.
+- A value outside the span is neither refused nor moved. On 0 to 10, 9998 scores 0.9 against 9999.
+- Both ends have to be finite, and the low below the high, even at weight 0. Otherwise `fit` fails
+  with `:bad_span`, which names the field.
+- A NaN or an infinity is still refused, also in the reference.
 
 ## What's proved
 - **Parts.** Each part of a comparison has its field's name and weight, and the similarity that the
@@ -117,16 +135,18 @@ about 0.3 s.
   who's left out comes before one that's shown.
 - **Cyclic values.** In the similarity that `compare` reports, the last value is as near to the first
   as the second is, and whole turns change nothing.
+- **Stated spans.** Whatever the reference is, the scale reports the span that was stated, and the
+  similarity that `compare` reports is the table's formula on that span.
 - **Refusals.** `compare` and `rank` fail exactly when a record has a number that isn't finite or an
   unknown grade.
-- **Fitting** keeps the fields and the minimum coverage as they were given, apart from the spans. It
-  succeeds exactly when the minimum is from 0 to 1, some field has weight, the names differ, each
-  grade field has two or more grades with none empty or repeated, and the reference's numbers are
-  finite.
+- **Fitting** keeps the fields and the minimum coverage as they were given, apart from the spans that
+  weren't stated. It succeeds exactly when the minimum is from 0 to 1, some field has weight, the
+  names differ, each stated span has finite ends with the low below the high, each grade field has
+  two or more grades with none empty or repeated, and the reference's numbers are finite.
 
 The proofs stop here:
-- They take a number's span as given, and its formula leaves out a span whose ends are the same up to
-  rounding, or more than the largest F64 apart.
+- They take a fitted span as given. A number's formula leaves out a span whose ends are more than the
+  largest F64 apart, and a fitted one whose ends are the same up to rounding.
 - Formulas are proved as they're worked out in floating point, with no bound on the rounding.
 - They're checked with Int as the record type, and with the demo's and the benchmark's records.
 - They say nothing of a call that panics. Two assumptions are checked at run time: that there are
@@ -136,7 +156,7 @@ The proofs stop here:
 Most of these are tested on generated records, some against the plain model in tests/model.tests.
 - How a span is fitted, and so the limit on outliers. Also the two kinds of span named above, and
   which differences count as rounding.
-- That units don't matter, apart from the noisy numbers described above.
+- That units don't matter, with a stated span or, apart from noisy numbers, a fitted one.
 - That the contributions add up to the score, up to rounding, and that a score is the same either
   way round.
 - That `Field.number` and the others declare what they're asked to, and their defaults.

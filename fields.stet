@@ -7,9 +7,8 @@ part of likeness
 // and a field of weight 0 is shown in results but doesn't count.
 pub type Field<R> { pub readonly name: Text, pub readonly weight: u32, kind: Kind<R> }
 
-// A number's Span is none until the field is fitted.
 type Kind<R> =
-  | number(fn(R) -> F64?, Span?)
+  | number(fn(R) -> F64?, Ruler)
   | category(fn(R) -> Text?)
   | grade(fn(R) -> Text?, List<Text>)
   | cycle(fn(R) -> Int?, Period)
@@ -20,13 +19,17 @@ type Value = number(Finite) | category(Text) | grade(Size) | cycle(Int) | set(La
 
 // A measurement in any units, such as an area or a price. Similarity falls evenly from 1 for equal
 // numbers to 0 for numbers that differ by the field's Span or more. NaN and infinity are refused.
+//
+// The span is fitted to the reference unless it's stated here, in the field's units. A stated one
+// needs finite ends, with the low below the high. Values may lie outside it.
 pub fn Field.number(
   take name: Text,
   take extract: fn(R) -> F64?,
   weight: u32 = 1,
   span: Span? = none,
 ) -> Field<R> {
-  Field { name, weight, kind: :number(extract, span) }
+  ruler: Ruler = if span is some(stated) { :stated(stated) } else { :fitted(none) }
+  Field { name, weight, kind: :number(extract, ruler) }
 }
 
 // A label that's either the same or different, such as a color. An empty text is missing.
@@ -69,6 +72,10 @@ pub fn Field.set(take name: Text, take extract: fn(R) -> List<Text>?, weight: u3
 fn Field.check(self) fails SetupError {
   claim succeeds == @is_well_declared()
 
+  if @kind is :number(_, :stated(Span { low, high })) {
+    if not (low.is_finite() and high.is_finite() and low < high) { fail :bad_span(@name) }
+  }
+
   :grade(_, grades) = @kind else return
   if grades.size < 2 { fail :too_few_grades(@name) }
   if grades.has("") { fail :empty_grade(@name) }
@@ -79,13 +86,15 @@ fn Field.fitted(self, reference: [R]) -> Field<R> {
   claim succeeds == @can_fit(reference)
   claim if succeeds { result.is_declared_as(self) }
 
-  :number(extract, _) = @kind else return self
+  :number(extract, ruler) = @kind else return self
   var numbers = List<Finite>()
   for position, record in reference {
     if extract(record) is some(number) { numbers.push(@finite(number, :reference(position))) }
   }
 
-  Field { ..self, kind: :number(extract, Span.fit(numbers)) }
+  // A stated span has no use for the numbers, but a bad one among them is still refused.
+  if ruler is :stated(_) { return self }
+  Field { ..self, kind: :number(extract, :fitted(Span.fit(numbers))) }
 }
 
 fn Field.finite(self, number: F64, origin: Origin) -> Finite {
@@ -141,8 +150,8 @@ fn Field.term(self, target: Value?, other: Value?) -> Term {
 
 fn Field.compare(self, target: Value, other: Value) -> Finding {
   match (@kind, target, other) {
-    (:number(_, none), _, _) => :no_scale
-    (:number(_, some(span)), :number(a), :number(b)) => :compared(span.similarity(a, b))
+    (:number(_, ruler), :number(a), :number(b)) =>
+      :compared(ruler.similarity(a, b) else return :no_scale)
     (:category(_), :category(a), :category(b)) => :compared(if a == b { 1.0 } else { 0.0 })
     (:grade(_, grades), :grade(a), :grade(b)) if max(a, b) < grades.size =>
       :compared(grade_similarity(a, b, grades.size))
@@ -159,8 +168,11 @@ fn grade_similarity(a: Size, b: Size, count: Size) -> Similarity {
 }
 
 spec fn Field.is_well_declared(self) -> Bool {
-  :grade(_, grades) = @kind else return true
-  grades.size >= 2 and not grades.has("") and are_different(grades)
+  match @kind {
+    :number(_, :stated(span)) => -F64.infinity() < span.low < span.high < F64.infinity()
+    :grade(_, grades) => grades.size >= 2 and not grades.has("") and are_different(grades)
+    else => true
+  }
 }
 
 // Fitting reads only the numeric fields.
@@ -168,10 +180,11 @@ spec fn Field.can_fit(self, reference: [R]) -> Bool {
   @kind is not :number(_, _) or every record in reference { not @is_bad_in(record) }
 }
 
-// Fitting changes nothing about a field but a number's span.
+// Fitting changes nothing about a field but a span that wasn't stated.
 spec fn Field.is_declared_as(self, declared: Field<R>) -> Bool {
   @name == declared.name and @weight == declared.weight and match (@kind, declared.kind) {
-    (:number(extract, _), :number(declared_extract, _)) => identical(extract, declared_extract)
+    (:number(extract, :fitted(_)), :number(declared_extract, :fitted(_))) =>
+      identical(extract, declared_extract)
     else => identical(@kind, declared.kind)
   }
 }
@@ -238,8 +251,8 @@ spec fn Field.term_for(self, target: R, other: R) -> Term {
 
 spec fn Field.similarity_for(self, x: R, y: R) -> F64? {
   match @kind {
-    :number(extract, span) =>
-      F64((try span).similarity(try Finite.of(try extract(x)), try Finite.of(try extract(y))))
+    :number(extract, ruler) =>
+      F64(try ruler.similarity(try Finite.of(try extract(x)), try Finite.of(try extract(y))))
     :category(extract) => if extract(x) == extract(y) { 1.0 } else { 0.0 }
     :grade(extract, grades) => {
       steps = ((try grades.find(try extract(x))) - (try grades.find(try extract(y)))).abs()

@@ -83,6 +83,43 @@ test "without a stated span, outliers that are the only variation set it" {
   expect number_scale(twos_and_outliers()).scores(2.0, 10.0, 1.0 - 8.0 / 9997.0)
 }
 
+test "a stated span needs finite ends that are in order, even at weight 0" {
+  (low, high) = each(
+    (5.0, 5.0),
+    (9.0, 1.0),
+    (-0.0, 0.0),
+    (0.0, F64.infinity()),
+    (-F64.infinity(), 0.0),
+    (F64.nan(), 1.0),
+    (0.0, F64.nan()),
+  )
+
+  fields = [
+    Field.number("mass", as_number),
+    Field.number("size", as_number, weight: each(0, 1), span: Span { low, high }),
+  ]
+
+  expect fit(fields, []) fails SetupError.bad_span("size")
+}
+
+test "a number that isn't finite is refused even where the span is stated" {
+  bad = each(F64.nan(), F64.infinity(), -F64.infinity())
+  span = Span { low: 0.0, high: 10.0 }
+  expect number_scale([1.0, bad], span) fails BadValue {
+    field: "size",
+    origin: :reference(1),
+    reason: :not_finite,
+  }
+
+  expect number_scale([], span).compare(1.0, bad) fails BadValue { origin: :other, .. }
+}
+
+test "a stated span can be too wide to subtract its ends" {
+  most = F64.max_value()
+  scale = number_scale([], Span { low: -most, high: most })
+  expect scale.compare(0.0, most).score == 0.5 and scale.compare(-most, most).score == 0.0
+}
+
 type Width = Int where 1 <= it <= 255
 
 // The last two offsets leave a span so narrow that a fitted one would be taken for rounding.

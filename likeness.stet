@@ -10,7 +10,7 @@ part fields, ranking
 import ./cycle
 import ./labels { Labels }
 import ./score as gower { Tally, Term }
-import ./span as spans { Finite }
+import ./span as spans { Finite, Ruler }
 
 pub type Similarity = gower.Similarity
 pub type Side = gower.Side
@@ -26,6 +26,7 @@ pub type SetupError =
   | too_few_grades(Text)
   | empty_grade(Text)
   | repeated_grade(Text, Text)
+  | bad_span(Text)
 
 SetupError is Shown {
   fn text(self) -> Text {
@@ -36,6 +37,7 @@ SetupError is Shown {
       :too_few_grades(name) => "{name} needs at least two grades"
       :empty_grade(name) => "{name} has an empty grade, which would be read as missing"
       :repeated_grade(name, grade) => "{name} lists the grade {grade} twice"
+      :bad_span(name) => "{name} needs a span with finite ends, and the low below the high"
     }
   }
 }
@@ -74,7 +76,8 @@ pub data Comparison { score: F64?, coverage: F64, parts: List<Part> }
 // Fields that have been fitted to a reference collection. It keeps none of the records.
 pub type Scale<R> { fields: List<Field<R>>, pub readonly min_coverage: F64 }
 
-// Measures each numeric field over the reference records. The other kinds need no fitting.
+// Measures each numeric field over the reference records, unless its span was stated. The other
+// kinds need no fitting.
 //
 // A pair will be incomparable if the fields that both records have carry less than min_coverage of
 // the total weight.
@@ -116,11 +119,11 @@ fn first_repeat(names: [Text]) -> Text? {
   none
 }
 
-// Returns the range that a numeric field was fitted to. It's none if no reference record had a
-// value, or if no numeric field has this name.
+// Returns the span that was stated for a numeric field, or else the one that it was fitted to. It's
+// none if there was no reference value to fit it to, or if no numeric field has this name.
 pub fn Scale.span(self, name: Str) -> Span? {
   field = try @fields.first_where(field => field.name == name)
-  if field.kind is :number(_, span) { span } else { none }
+  if field.kind is :number(_, ruler) { ruler.span() } else { none }
 }
 
 // Says how alike two records are, and why. They needn't be from the reference collection.

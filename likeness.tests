@@ -61,6 +61,7 @@ test "a refused setup's message says what to change" {
     (SetupError.too_few_grades("mark"), "mark needs at least two grades"),
     (SetupError.empty_grade("mark"), "mark has an empty grade, which would be read as missing"),
     (SetupError.repeated_grade("mark", "A"), "mark lists the grade A twice"),
+    (SetupError.bad_span("size"), "size needs a span with finite ends, and the low below the high"),
   )
 
   expect "{error}" == message

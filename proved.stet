@@ -2,6 +2,7 @@
 
 import ./cycle
 import ./likeness { Field, Period, Scale, Span }
+import ./span as spans
 
 // A record is just its one value.
 fn as_step(value: Int) -> Int? { value }
@@ -81,8 +82,14 @@ pub fn reported_within(span: Span, reference: [F64], a: F64, b: F64) -> F64? {
   }
 
   scale = likeness.fit([Field.number("size", as_number, span: span)], reference)
+
+  // The scale reports the span just as it was stated.
   prove identical(scale.span("size"), some(span))
   parts = scale.compare(a, b).parts
+  spec formula = spans.Ruler.stated(span).similarity(spans.Finite(a), spans.Finite(b))
+  prove formula is some(expected) and 0.0 <= expected <= 1.0
+  prove parts[0].weight == 1 and parts[0].finding is :compared(_)
+  prove parts[0].finding is :compared(found) and identical(formula, some(found))
   if parts[0].finding is :compared(similarity) { F64(similarity) } else { none }
 }
 

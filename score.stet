@@ -13,8 +13,8 @@ pub fn fraction(part: Int, whole: Int) -> F64 {
 // Which record of a pair lacks a value.
 pub type Side = target | other | both
 
-// What came of comparing one field of two records. :no_scale is for a numeric field that no
-// reference record had, so that nothing says how large a difference is.
+// What came of comparing one field of two records. :no_scale is for a numeric field that has no
+// stated span and that no reference record had, so that nothing says how large a difference is.
 pub type Finding = compared(Similarity) | missing(Side) | no_scale
 
 // One field's share of the formula.

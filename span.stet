@@ -1,5 +1,5 @@
-// The scale of a numeric field. Every length here is measured from the data, so none of it depends
-// on the units.
+// The scale of a numeric field. Every length here is measured from the data or stated by the
+// caller, so none of it depends on the units.
 
 import ./score { Similarity }
 
@@ -7,6 +7,24 @@ internal type Finite = F64 where it.is_finite()
 
 // The range of a field's ordinary values. Two numbers that are this far apart are nothing alike.
 pub data Span { low: F64, high: F64 }
+
+// A field's span, and where it came from. A fitted one is none until there are values to fit it to.
+internal type Ruler = stated(Span) | fitted(Span?)
+
+internal fn Ruler.span(self) -> Span? {
+  match self {
+    :stated(span) => span
+    :fitted(span) => span
+  }
+}
+
+// A stated span is meant exactly, so it isn't taken for rounding however near its ends are.
+internal fn Ruler.similarity(self, a: Finite, b: Finite) -> Similarity? {
+  match self {
+    :stated(span) => span.plain_similarity(a, b)
+    :fitted(span) => (try span).similarity(a, b)
+  }
+}
 
 // How far past a quartile the span may reach, in spreads. These are Tukey's fences, as in a box
 // plot.
@@ -81,8 +99,7 @@ fn a_few_of(count: Size) -> Size { min(count.isqrt(), count / 4) }
 // A change of units can merge 0.3 with 0.1 + 0.2, so nothing may depend on telling them apart.
 fn is_same(a: F64, b: F64) -> Bool { (a - b).abs() <= rounding * max(a.abs(), b.abs()) }
 
-// The difference is capped and the numbers aren't, since moving them into the span would make any
-// two large ones the same.
+// The similarity of two numbers on a span that was fitted.
 internal fn Span.similarity(self, a: Finite, b: Finite) -> Similarity {
   // This leaves out spans that are too narrow to measure by, or so wide that they overflow.
   claim if not is_same(@low, @high) and (@high - @low).is_finite() {
@@ -97,6 +114,12 @@ internal fn Span.similarity(self, a: Finite, b: Finite) -> Similarity {
     return if is_same(a, b) { 1.0 } else { 0.0 }
   }
 
+  @plain_similarity(a, b)
+}
+
+// The difference is capped and the numbers aren't, since moving them into the span would make any
+// two large ones the same.
+fn Span.plain_similarity(self, a: Finite, b: Finite) -> Similarity {
   // Halving keeps the widest spans from overflowing.
   (gap, width) = if (@high - @low).is_finite() {
     ((a - b).abs(), @high - @low)
