@@ -171,6 +171,13 @@ test "an empty grade is missing, and an unknown one is refused" {
   }
 }
 
+test "a grade of white space is as an empty one, but a padded grade is unknown" {
+  scale = grade_scale(["poor", "fair", "good"])
+  expect scale.compare("good", " ").parts[0].finding == :missing(:other)
+  expect scale.compare("good", "good ") fails BadValue { reason: :unknown_grade("good "), .. }
+  expect grade_scale(["poor", " ", "good"]) fails SetupError.empty_grade("mark")
+}
+
 test "grades have to make a scale" {
   expect grade_scale(["A"]) fails SetupError.too_few_grades("mark")
   expect grade_scale(["A", ""]) fails SetupError.empty_grade("mark")

@@ -172,3 +172,24 @@ test "a bad declaration is refused wherever it is among the fields" {
   fields.insert(each(0..=2), Field.grade("shade", color, ["red"], weight: each(0, 1)))
   expect fit(fields, []) fails SetupError.too_few_grades("shade")
 }
+
+fn cell_scale() -> Scale<Form> {
+  fit([Field.category("color", form_color), Field.set("tags", form_tags)], [])
+}
+
+fn cells(color: Text, tags: List<Text>) -> Form { Form { color, size: none, tags } }
+
+test "two rows of nothing but white space are incomparable" {
+  padded = cells(" ", [" ", "\t"])
+  comparison = cell_scale().compare(padded, padded)
+  expect comparison.score is none and comparison.coverage == 0.0
+  expect comparison.parts.all(part => part.finding == :missing(:both))
+}
+
+test "a blank cell or label is left out, but no other text is trimmed" {
+  plain = cells("x", ["a"])
+  blanks = cell_scale().compare(cells("\r", ["a", " "]), plain)
+  expect blanks.score == 1.0 and blanks.coverage == 0.5
+  padded = cell_scale().compare(cells("x ", [" a"]), plain)
+  expect padded.score == 0.0 and padded.coverage == 1.0
+}
