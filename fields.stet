@@ -170,7 +170,9 @@ fn grade_similarity(a: Size, b: Size, count: Size) -> Similarity {
 spec fn Field.is_well_declared(self) -> Bool {
   match @kind {
     :number(_, :stated(span)) => -F64.infinity() < span.low < span.high < F64.infinity()
-    :grade(_, grades) => grades.size >= 2 and not grades.has("") and are_different(grades)
+    :grade(_, grades) => grades.size >= 2
+      and are_different(grades)
+      and every grade in grades { not says_nothing(grade) }
     else => true
   }
 }
@@ -193,11 +195,14 @@ spec fn Field.is_declared_as(self, declared: Field<R>) -> Bool {
 spec fn Field.is_missing_in(self, record: R) -> Bool {
   match @kind {
     :number(extract, _) => extract(record) is none
-    :category(extract) | :grade(extract, _) => extract(record) is none or extract(record) == ""
+    :category(extract) | :grade(extract, _) => {
+      given = extract(record) else return true
+      says_nothing(given)
+    }
     :cycle(extract, _) => extract(record) is none
     :set(extract) => {
       given = extract(record) else return true
-      given.has("") and every label in given { label == "" }
+      given.size > 0 and every label in given { says_nothing(label) }
     }
   }
 }
@@ -207,7 +212,7 @@ spec fn Field.is_bad_in(self, record: R) -> Bool {
   match @kind {
     :number(extract, _) => extract(record) is some(number) and not number.is_finite()
     :grade(extract, grades) =>
-      extract(record) is some(grade) and grade != "" and not grades.has(grade)
+      extract(record) is some(grade) and not says_nothing(grade) and not grades.has(grade)
     :category(_) | :cycle(_, _) | :set(_) => false
   }
 }

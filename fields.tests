@@ -205,7 +205,8 @@ test "labels agree only if they're exactly the same" {
     ("red", "reddish"),
     ("é", "e\u{301}"),
     ("1", "01"),
-    (" ", "  "),
+    ("\u{a0}", "\u{a0} "),
+    ("red", "red\r"),
   )
 
   categories = fit([Field.category("color", as_label)], [])

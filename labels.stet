@@ -59,15 +59,20 @@ spec fn is_ascending(labels: [Text]) -> Bool {
   }
 }
 
-// Each label that isn't empty, once.
+// What "blank" means in the claims. An empty text is blank too.
+pub spec fn says_nothing(text: Str) -> Bool {
+  every byte in text.bytes { byte == ' ' or byte == '\t' or byte == '\r' or byte == '\n' }
+}
+
+// Each label that isn't blank, once.
 pub spec fn members_of(labels: [Text]) -> [Text] {
   claim is_ascending(result)
-  claim every label in result { label != "" and labels.has(label) }
-  claim every label in labels { label == "" or result.has(label) }
+  claim every label in result { not says_nothing(label) and labels.has(label) }
+  claim every label in labels { says_nothing(label) or result.has(label) }
 
   last = labels.last() else return []
   others = members_of(labels[..labels.size - 1])
-  if last == "" { return others }
+  if says_nothing(last) { return others }
   others.filter(label => label < last) + [last] + others.filter(label => label > last)
 }
 

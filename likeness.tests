@@ -136,10 +136,18 @@ fn form_color(form: Form) -> Text? { form.color }
 fn form_size(form: Form) -> Text? { form.size }
 fn form_tags(form: Form) -> List<Text>? { form.tags }
 
-type Blanks = Size where 1 <= it <= 5
+table Space       | text: Str {
+  space           | " "
+  tab             | "\t"
+  carriage_return | "\r"
+  line_feed       | "\n"
+}
+
+fn blank_of(spaces: [Space]) -> Text { spaces.map(space => space.text).join("") }
 
 test "a record that was left blank is like no other, whatever kind of field reads it" (
-  blanks: Blanks,
+  spaces: List<Space>,
+  more_cells: List<List<Space>>,
   shade: Text?,
   tags: List<Text>?,
 ) {
@@ -150,12 +158,43 @@ test "a record that was left blank is like no other, whatever kind of field read
   ]
 
   scale = fit(fields, [], min_coverage: 0.0)
-  blank = Form { color: "", size: "", tags: List.filled(blanks, Text("")) }
+  cell = each(Text(""), blank_of(spaces))
+  blank = Form { color: cell, size: cell, tags: more_cells.map(more => blank_of(more)) + [cell] }
   unknown = Form { color: none, size: none, tags: none }
   other = Form { color: shade, size: each(none, some(""), some("small")), tags }
   expect scale.rank(blank, [blank, other]).matches.is_empty()
   expect scale.compare(blank, other) == scale.compare(unknown, other)
   expect scale.compare(other, blank) == scale.compare(other, unknown)
+}
+
+test "a blank is no label in a set, and can't be declared as a grade" (spaces: List<Space>) {
+  blank = blank_of(spaces)
+  scale = fit([Field.set("tags", form_tags)], [])
+  expect scale.compare(cells("", ["a", blank]), cells("", [blank, "b"])).score == 0.0
+  expect scale.compare(cells("", ["a", blank]), cells("", ["a"])).score == 1.0
+
+  var grades: List<Text> = ["small", "large"]
+  grades.insert(each(0..=2), blank)
+  expect fit([Field.grade("size", form_size, grades)], []) fails SetupError.empty_grade("size")
+}
+
+// This includes the form feed, the no-break space and the rest of Unicode's white space.
+test "any other character makes a text a value" {
+  for code in u32(0)..=0xFFFF {
+    character = Char.of(code) else continue
+    if character is ' ' | '\t' | '\r' | '\n' { continue }
+    for cell in [Text("{character}"), Text(" {character}\r\n")] {
+      fields = [
+        Field.category("color", form_color),
+        Field.grade("size", form_size, [cell, "large"]),
+        Field.set("tags", form_tags),
+      ]
+
+      form = Form { color: cell, size: cell, tags: [cell] }
+      comparison = fit(fields, []).compare(form, form)
+      expect comparison.score == 1.0 and comparison.coverage == 1.0
+    }
+  }
 }
 
 fn scaled(value: Int, factor: F64) -> F64? { F64(value) * factor }
