@@ -1,11 +1,11 @@
 # Notes
 
 ## Open questions
-- **Is a text of only spaces missing?** Here it's a label like any other, so two of them agree. The
-  alternative is to treat it as an empty text.
+None.
 
 ## Rules that must always hold
-1. A missing value never counts as agreement.
+1. A missing value never counts as agreement, and nor does a blank cell: a text of nothing but
+   spaces, tabs, carriage returns and line feeds.
 2. A pair with too little in common is reported as incomparable, and never gets a score or a rank.
 3. Changing a numeric field's units doesn't change a score beyond rounding. Where its span is
    stated, that holds whatever the reference is, since the reference has no effect on the field's
@@ -26,7 +26,7 @@
 - A gap doesn't cost a record its place: a thin record with a higher score comes before a fuller one.
 - A field of weight 0 is shown in results, but counts toward neither the score nor the coverage.
 - An incomparable pair shows each field's similarity, but all its contributions are 0.
-- A set ignores order, repeats, and empty labels that are beside real ones.
+- A set ignores order, repeats, and blank labels that are beside real ones.
 - A caller can state a number's span, but not its precision.
 - Where a span is fitted to a reference that never varies, numbers that differ only by rounding, such
   as 0.3 and 0.1 + 0.2, match.
@@ -34,5 +34,5 @@
   and a thinner record may come first by a last bit.
 - Fitting reads only the numeric fields, so an unknown grade is refused when its record is compared.
 - One bad value fails a whole ranking, even in a candidate that the limit would have left out.
-- Fields need different names. A grade field needs at least two grades, with none empty or repeated,
+- Fields need different names. A grade field needs at least two grades, with none blank or repeated,
   and a period is at least 2.

@@ -71,9 +71,11 @@ Each field that both records have gets a similarity from 0 to 1.
 
 - **The score** is the weighted mean of those similarities. Weights are whole numbers, 1 by default,
   and only their ratios matter. A part's `contribution` is its share of the score.
-- **A missing value** is `none`, an empty text for a category or a grade, or for a set a list of
-  one or more empty texts and nothing else, as splitting a blank cell gives. Its field is left out
+- **A missing value** is `none`, a blank text for a category or a grade, or for a set a list of
+  one or more blank texts and nothing else, as splitting a blank cell gives. Its field is left out
   of the mean, and its part's `finding` says which record lacks it.
+- **A blank text** is empty, or has nothing but spaces, tabs, carriage returns and line feeds. Any
+  other text is compared exactly as given, with nothing trimmed.
 - **The coverage** is the share of the total weight that was compared. If it's 0 or under
   `min_coverage`, the pair is incomparable. `score * coverage` is what the score would be if every
   gap hid a complete disagreement.
@@ -142,7 +144,7 @@ have to stay the same as the reference changes.
 - **Fitting** keeps the fields and the minimum coverage as they were given, apart from the spans that
   weren't stated. It succeeds exactly when the minimum is from 0 to 1, some field has weight, the
   names differ, each stated span has finite ends with the low below the high, each grade field has
-  two or more grades with none empty or repeated, and the reference's numbers are finite.
+  two or more grades with none blank or repeated, and the reference's numbers are finite.
 
 The proofs stop here:
 - They take a fitted span as given. A number's formula leaves out a span whose ends are more than the

@@ -32,13 +32,14 @@ pub fn Field.number(
   Field { name, weight, kind: :number(extract, ruler) }
 }
 
-// A label that's either the same or different, such as a color. An empty text is missing.
+// A label that's either the same or different, such as a color. A blank text is missing, which is
+// one of nothing but spaces, tabs, carriage returns and line feeds. No other text is trimmed.
 pub fn Field.category(take name: Text, take extract: fn(R) -> Text?, weight: u32 = 1) -> Field<R> {
   Field { name, weight, kind: :category(extract) }
 }
 
 // One of a list of grades that are in order, such as poor, fair and good. They're evenly spaced,
-// and the first and last are nothing alike. An empty text is missing, and any other that isn't in
+// and the first and last are nothing alike. A blank text is missing, and any other that isn't in
 // the list is refused.
 pub fn Field.grade(
   take name: Text,
@@ -62,9 +63,9 @@ pub fn Field.cycle(
 }
 
 // Any number of labels, such as tags. Similarity is the share of either record's labels that both
-// have, ignoring order, repeats and empty texts. An empty list says that the record is known to
+// have, ignoring order, repeats and blank texts. An empty list says that the record is known to
 // have no labels, so two of those agree. Return none if they aren't known. A list that has only
-// empty texts, as splitting a blank cell gives, is missing too.
+// blank texts, as splitting a blank cell gives, is missing too.
 pub fn Field.set(take name: Text, take extract: fn(R) -> List<Text>?, weight: u32 = 1) -> Field<R> {
   Field { name, weight, kind: :set(extract) }
 }
@@ -78,7 +79,7 @@ fn Field.check(self) fails SetupError {
 
   :grade(_, grades) = @kind else return
   if grades.size < 2 { fail :too_few_grades(@name) }
-  if grades.has("") { fail :empty_grade(@name) }
+  if grades.any(grade => is_blank(grade)) { fail :empty_grade(@name) }
   if first_repeat(grades) is some(grade) { fail :repeated_grade(@name, grade) }
 }
 
@@ -108,25 +109,25 @@ fn Field.value_in(self, record: R, origin: Origin) -> Value? {
 
   match @kind {
     :number(extract, _) => :number(@finite(try extract(record), origin))
-    :category(extract) => :category(try unless_empty(extract(record)))
+    :category(extract) => :category(try unless_blank(extract(record)))
     :grade(extract, grades) => {
-      grade = try unless_empty(extract(record))
+      grade = try unless_blank(extract(record))
       :grade(grades.find(grade)
         else fail BadValue { field: @name, origin, reason: :unknown_grade(grade) })
     }
     :cycle(extract, _) => :cycle(try extract(record))
-    :set(extract) => :set(Labels.of(try unless_all_empty(try extract(record))))
+    :set(extract) => :set(Labels.of(try unless_all_blank(try extract(record))))
   }
 }
 
-// Files and forms give an empty text for what was left out, and two of those mustn't agree.
-fn unless_empty(take label: Text?) -> Text? {
-  if label == "" { none } else { label }
+// Files and forms give a blank text for what was left out, and two of those mustn't agree.
+fn unless_blank(take label: Text?) -> Text? {
+  if label is some(text) and is_blank(text) { none } else { label }
 }
 
-// Splitting such a text gives a list of empty labels, which isn't a list that's known to have none.
-fn unless_all_empty(take given: List<Text>) -> List<Text>? {
-  if not given.is_empty() and given.all(label => label == "") { none } else { given }
+// Splitting such a text gives a list of blank labels, which isn't a list that's known to have none.
+fn unless_all_blank(take given: List<Text>) -> List<Text>? {
+  if not given.is_empty() and given.all(label => is_blank(label)) { none } else { given }
 }
 
 fn Field.term(self, target: Value?, other: Value?) -> Term {

@@ -10,12 +10,19 @@ pub type Labels { pub readonly sorted: List<Text> }
 pub fn Labels.of(take labels: List<Text>) -> Labels {
   claim identical(result.sorted, members_of(old labels))
 
-  // A stray separator leaves an empty label, which two records mustn't be said to share.
-  labels.retain(label => not label.is_empty())
+  // A stray separator leaves a blank label, which two records mustn't be said to share.
+  labels.retain(label => not is_blank(label))
   labels.sort()
   labels.dedup()
   proof same_members_sorted(labels, members_of(old labels), (a, b) => a < b)
   Labels { sorted: labels }
+}
+
+// Str.is_blank would take in more, such as a no-break space.
+pub fn is_blank(text: Str) -> Bool {
+  claim result == says_nothing(text)
+
+  text.bytes.all(byte => byte is ' ' | '\t' | '\r' | '\n')
 }
 
 // Of the labels that either set has, the share that both have. Two empty sets are the same.

@@ -8,7 +8,7 @@ must only panic explicitly
 part fields, ranking
 
 import ./cycle
-import ./labels { Labels, says_nothing }
+import ./labels { Labels, is_blank, says_nothing }
 import ./score as gower { Tally, Term }
 import ./span as spans { Finite, Ruler }
 
