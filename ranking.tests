@@ -27,6 +27,44 @@ test "the best come first, and a tie goes to the fuller record and then the earl
   expect matches[2].parts == bolt_scale().compare(wanted, stock[3]).parts
 }
 
+data Case { severity: Text?, month: Int, queue: Text = "x" }
+
+fn severity(case: Case) -> Text? { case.severity }
+fn month(case: Case) -> Int? { case.month }
+fn queue(case: Case) -> Text? { case.queue }
+
+test "a thinner record doesn't win a tie by a last bit" {
+  fields = [
+    Field.grade("severity", severity, ["a", "b", "c", "d"], weight: 2),
+    Field.cycle("month", month, period: 12),
+    Field.category("queue", queue),
+  ]
+
+  scale = fit(fields, [])
+  target = Case { severity: "a", month: 1 }
+  candidates = [Case { severity: none, month: 2 }, Case { severity: "a", month: 3 }]
+  matches = scale.rank(target, candidates).matches
+  expect matches.map(found => (found.position, found.coverage)) == [(1, 1.0), (0, 0.5)]
+  expect matches.all(found => found.score.is_near(11.0 / 12.0, 1e-15))
+  expect scale.rank(target, candidates, limit: 1).matches.map(found => found.position) == [1]
+}
+
+test "scores tie if they're the same to twelve places, and are reported unrounded" {
+  fields = [
+    Field.number("length", length, span: Span { low: 0.0, high: 1.0 }),
+    Field.category("metal", metal),
+  ]
+
+  (gap, first) = each((1e-9, 1), (1.2e-12, 1), (0.8e-12, 0))
+  candidates = [Bolt { length: gap, metal: "x" }, Bolt { metal: "x" }]
+  matches = fit(fields, []).rank(Bolt { length: 0.0, metal: "x" }, candidates).matches
+  expect matches[0].position == first
+
+  (full, thin) = (matches[first], matches[1 - first])
+  expect full.score.is_near(1.0 - gap / 2.0, 1e-15) and full.coverage == 1.0
+  expect thin.score == 1.0 and thin.coverage == 0.5
+}
+
 test "a limit keeps the best matches, and hides no incomparable candidate" {
   limit = each(0..8)
   ranking = bolt_scale().rank(wanted, stock, limit)
