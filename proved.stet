@@ -126,6 +126,6 @@ pub proof fn ranking_agrees_with_compare(
       and scale.compare(target, candidates[position]) returns comparison
       and comparison.score is some(score) {
     (any found in ranking.matches { found.position == position })
-      or every found in ranking.matches { found.score >= score }
+      or every found in ranking.matches { found.score.round_to(12) >= score.round_to(12) }
   }
 }

@@ -21,8 +21,11 @@ pub fn Scale.rank(self, target: R, candidates: [R], limit: Size? = none) -> Rank
   claim fails
     == (@has_bad_value(target) or any candidate in candidates { @has_bad_value(candidate) })
 
+  // Breaking ties never puts a match ahead of one that's really better.
   claim if succeeds {
-    every i in 1..result.matches.size { result.matches[i - 1].score >= result.matches[i].score }
+    every j, later in result.matches {
+      every i in 0..j { result.matches[i].score >= later.score - 1.001e-12 }
+    }
   }
 
   claim if succeeds {
@@ -136,8 +139,6 @@ fn keep_best(edit standings: List<Standing>, limit: Size) {
     }
   }
 
-  claim every i in 1..standings.size { standings[i - 1].score >= standings[i].score }
-
   // Nobody who was dropped beats anybody who was kept.
   claim every standing in old standings {
     (any kept in standings { identical(kept, standing) })
@@ -178,7 +179,10 @@ spec fn Scale.is_place_of(self, place: Place, target: R, candidate: R) -> Bool {
 }
 
 spec fn comes_before(a: Place, b: Place) -> Bool {
-  if a.score != b.score { return a.score > b.score }
+  if a.score.round_to(12) != b.score.round_to(12) {
+    return a.score.round_to(12) > b.score.round_to(12)
+  }
+
   if a.coverage != b.coverage { return a.coverage > b.coverage }
   a.position < b.position
 }

@@ -49,6 +49,48 @@ test "a thinner record doesn't win a tie by a last bit" {
   expect scale.rank(target, candidates, limit: 1).matches.map(found => found.position) == [1]
 }
 
+type Weight = u32 where 1 <= it <= 4
+
+// The order is worked out in whole sixths, with no rounding. Scores that differ here do so by far
+// more than 1e-12.
+test "a ranking is in the order of the exact scores, however they were rounded" (
+  severity_weight: Weight,
+  month_weight: Weight,
+  queue_weight: Weight,
+) {
+  fields = [
+    Field.grade("severity", severity, ["a", "b", "c", "d"], severity_weight),
+    Field.cycle("month", month, 12, month_weight),
+    Field.category("queue", queue, queue_weight),
+  ]
+
+  // Each entry has a candidate's position, its agreement in sixths and the weight that it covers.
+  var candidates = List<Case>(), exact = List<(Int, Int, Int)>()
+  for steps, grade in ["a", "b", "c", "d", ""] {
+    for months in 0..=6 {
+      for label in ["", "x", "y"] {
+        var sixths = month_weight * (6 - months), covered = Int(month_weight)
+        if grade != "" {
+          sixths += severity_weight * (6 - 2 * steps)
+          covered += severity_weight
+        }
+
+        if label != "" { covered += queue_weight }
+        if label == "x" { sixths += queue_weight * 6 }
+        exact.push((candidates.size, sixths, covered))
+        candidates.push(Case { severity: Text(grade), month: months, queue: label })
+      }
+    }
+  }
+
+  common = 27_720  // Every weight up to 12 divides this.
+  exact.sort_by(((position, sixths, covered)) => (-sixths * common / covered, -covered, position))
+  scale = fit(fields, [], min_coverage: 0.0)
+  limit = each(1, 20, candidates.size)
+  matches = scale.rank(Case { severity: "a", month: 0 }, candidates, limit).matches
+  expect matches.map(found => Int(found.position)) == exact[..limit].map(entry => entry.0)
+}
+
 test "scores tie if they're the same to twelve places, and are reported unrounded" {
   fields = [
     Field.number("length", length, span: Span { low: 0.0, high: 1.0 }),

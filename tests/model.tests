@@ -165,7 +165,7 @@ test "a ranking is what comparing each candidate would give" (
     }
   }
 
-  matches.sort_by(found => (-found.score, -found.coverage, found.position))
+  matches.sort_by(found => (-(found.score * 1e12).round(), -found.coverage, found.position))
   if limit is some(count) { matches.truncate(count) }
   expect scale.rank(target, candidates, limit.map(count => Size(count)))
     == likeness.Ranking { matches, incomparable }
