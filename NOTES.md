@@ -15,7 +15,8 @@ None.
    don't vary at all, the extreme ones do set a fitted span.
 5. Cyclic values wrap exactly, so December is one month from January.
 6. A score is from 0 to 1, whichever record comes first, and the fields' contributions add up to it.
-7. A ranking puts the most alike first, and leaves out nobody who beats a record that it shows.
+7. A ranking goes by the score rounded to twelve decimal places, then by coverage, and then by
+   position. It leaves out nobody who comes before a record that it shows.
 
 ## Other rules
 - Too little in common is less than half of the total weight, unless the caller chooses another share.
@@ -30,8 +31,8 @@ None.
 - A caller can state a number's span, but not its precision.
 - Where a span is fitted to a reference that never varies, numbers that differ only by rounding, such
   as 0.3 and 0.1 + 0.2, match.
-- Scores that differ only by rounding aren't a tie, so a change of units may swap such candidates,
-  and a thinner record may come first by a last bit.
+- A ranking rounds as `round_to(12)` does, so a score within a last bit of a halfway point may go
+  up where its exact digits would go down.
 - Fitting reads only the numeric fields, so an unknown grade is refused when its record is compared.
 - One bad value fails a whole ranking, even in a candidate that the limit would have left out.
 - Fields need different names. A grade field needs at least two grades, with none blank or repeated,

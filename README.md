@@ -79,7 +79,10 @@ Each field that both records have gets a similarity from 0 to 1.
 - **The coverage** is the share of the total weight that was compared. If it's 0 or under
   `min_coverage`, the pair is incomparable. `score * coverage` is what the score would be if every
   gap hid a complete disagreement.
-- **Equal scores** are ranked by coverage, and then by position.
+- **A ranking** goes by the score rounded to twelve decimal places, then by coverage, and then by
+  position. The scores and contributions that it reports aren't rounded, so a match can be ahead of
+  one that scores up to about 1e-12 more. Two nearly equal scores may still round apart, if they lie
+  on either side of a halfway point, and then the higher comes first whatever its coverage.
 - **A fitted span** is the range of the reference values, cut off 1.5 spreads beyond each quartile.
   The quartiles are the ends of what's left when a quarter of the values, rounded down, is set aside
   from each end. The spread is the distance between them or, if it's more, the median distance from
@@ -133,8 +136,9 @@ have to stay the same as the reference changes.
   weight was compared and the coverage reaches the minimum.
 - **Rankings.** Each match has the score, coverage and parts that `compare` gives its candidate, and
   the incomparable list has exactly the candidates that `compare` gives no score. Nobody is listed
-  twice. The matches are in order, including ties, there are as many as the limit allows, and nobody
-  who's left out comes before one that's shown.
+  twice. The matches are in the order given above, there are as many as the limit allows, and nobody
+  who's left out comes before one that's shown. No match is ahead of one that scores over 1.001e-12
+  more.
 - **Cyclic values.** In the similarity that `compare` reports, the last value is as near to the first
   as the second is, and whole turns change nothing.
 - **Stated spans.** Whatever the reference is, the scale reports the span that was stated, and the

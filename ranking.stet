@@ -12,11 +12,15 @@ pub data Incomparable { position: Size, coverage: F64 }
 // The matches are best first, and the incomparable candidates are in their original order.
 pub data Ranking { matches: List<Match>, incomparable: List<Incomparable> }
 
-type Standing { position: Size, score: Similarity, coverage: F64 } where 0.0 <= coverage <= 1.0
+// The score is rounded once, here, and not at each step of the sort.
+type Standing { position: Size, score: Similarity, rounded: F64, coverage: F64 }
+  where 0.0 <= coverage <= 1.0
+  claim identical(@rounded, ranked_as(@score)) and not @rounded.is_nan()
 
-// Compares each candidate with the target. Of two equal scores, the one with more coverage comes
-// first, and then the earlier candidate. A limit keeps only that many matches, but every
-// incomparable candidate is still reported.
+// Compares each candidate with the target. Of two scores that round to the same twelve decimal
+// places, the one with more coverage comes first, and then the earlier candidate. The scores are
+// reported unrounded. A limit keeps only that many matches, but every incomparable candidate is
+// still reported.
 pub fn Scale.rank(self, target: R, candidates: [R], limit: Size? = none) -> Ranking fails BadValue {
   claim fails
     == (@has_bad_value(target) or any candidate in candidates { @has_bad_value(candidate) })
@@ -96,13 +100,35 @@ pub fn Scale.rank(self, target: R, candidates: [R], limit: Size? = none) -> Rank
 
     tally = Tally.of(@terms(values, candidate, :candidate(position)))
     if tally.score(@min_coverage) is some(score) {
-      standings.push(Standing { position, score, coverage: tally.coverage() })
+      standings.push(Standing {
+        position,
+        score,
+        rounded: score.round_to(12),
+        coverage: tally.coverage(),
+      })
     } else {
       incomparable.push(Incomparable { position, coverage: tally.coverage() })
     }
   }
 
+  spec scored = standings
   keep_best(edit standings, limit else candidates.size)
+  prove every standing in scored {
+    (any kept in standings { kept.position == standing.position }) or every kept in standings {
+      comes_before(
+        kept.place(),
+        @place_for(standing.position, target, candidates[standing.position]),
+      )
+    }
+  }
+
+  prove every position, candidate in candidates {
+    if @can_score(target, candidate) {
+      (any kept in standings { kept.position == position }) or every kept in standings {
+        comes_before(kept.place(), @place_for(position, target, candidate))
+      }
+    }
+  }
 
   // Reading the best again costs less than keeping the parts of every candidate.
   var matches = List<Match>()
@@ -118,7 +144,7 @@ pub fn Scale.rank(self, target: R, candidates: [R], limit: Size? = none) -> Rank
         )
     }
 
-    Standing { position, score, coverage } = standing
+    Standing { position, score, coverage, .. } = standing
     parts = @explain(@terms(values, candidates[position], :candidate(position))).parts
     matches.push(Match { position, score, coverage, parts })
   }
@@ -139,6 +165,12 @@ fn keep_best(edit standings: List<Standing>, limit: Size) {
     }
   }
 
+  claim every j, later in standings {
+    every i in 0..j { standings[i].score >= later.score - 1.001e-12 }
+  } by {
+    rounding_hides_little(standings[i].score, later.score)
+  }
+
   // Nobody who was dropped beats anybody who was kept.
   claim every standing in old standings {
     (any kept in standings { identical(kept, standing) })
@@ -151,7 +183,7 @@ fn keep_best(edit standings: List<Standing>, limit: Size) {
 
 // The sort is stable, so candidates that tie on both counts stay in their order.
 fn is_better(a: Standing, b: Standing) -> Bool {
-  a.score > b.score or (a.score == b.score and a.coverage > b.coverage)
+  a.rounded > b.rounded or (a.rounded == b.rounded and a.coverage > b.coverage)
 }
 
 // What decides a candidate's place in a ranking.
@@ -178,11 +210,20 @@ spec fn Scale.is_place_of(self, place: Place, target: R, candidate: R) -> Bool {
   @can_score(target, candidate) and identical(place, @place_for(place.position, target, candidate))
 }
 
-spec fn comes_before(a: Place, b: Place) -> Bool {
-  if a.score.round_to(12) != b.score.round_to(12) {
-    return a.score.round_to(12) > b.score.round_to(12)
-  }
+spec fn ranked_as(score: F64) -> F64 {
+  opaque
 
+  score.round_to(12)
+}
+
+proof fn rounding_hides_little(a: Similarity, b: Similarity) {
+  claim if ranked_as(a) >= ranked_as(b) { a >= b - 1.001e-12 }
+}
+
+spec fn comes_before(a: Place, b: Place) -> Bool {
+  opaque
+
+  if ranked_as(a.score) != ranked_as(b.score) { return ranked_as(a.score) > ranked_as(b.score) }
   if a.coverage != b.coverage { return a.coverage > b.coverage }
   a.position < b.position
 }
