@@ -204,6 +204,7 @@ fn Scale.terms(self, target: [Value?], other: R, origin: Origin) -> List<Term> {
   }
 
   var terms = List<Term>()
+  terms.reserve(@fields.size)
   for at, field in @fields {
     invariant terms.size == at
     invariant every record: R {
