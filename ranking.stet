@@ -12,10 +12,9 @@ pub data Incomparable { position: Size, coverage: F64 }
 // The matches are best first, and the incomparable candidates are in their original order.
 pub data Ranking { matches: List<Match>, incomparable: List<Incomparable> }
 
-// The score is rounded once, here, and not at each step of the sort.
-type Standing { position: Size, score: Similarity, rounded: F64, coverage: F64 }
-  where 0.0 <= coverage <= 1.0
-  claim identical(@rounded, ranked_as(@score)) and not @rounded.is_nan()
+// This has just what the sort needs, since a larger one is slower to move.
+type Standing { position: Size, rounded_score: F64, coverage: F64 } where 0.0 <= coverage <= 1.0
+  claim not @rounded_score.is_nan()
 
 // Compares each candidate with the target. Of two scores that round to the same twelve decimal
 // places, the one with more coverage comes first, and then the earlier candidate. The scores are
@@ -30,6 +29,8 @@ pub fn Scale.rank(self, target: R, candidates: [R], limit: Size? = none) -> Rank
     every j, later in result.matches {
       every i in 0..j { result.matches[i].score >= later.score - 1.001e-12 }
     }
+  } by {
+    rounding_hides_little(result.matches[i].score, later.score)
   }
 
   claim if succeeds {
@@ -102,8 +103,7 @@ pub fn Scale.rank(self, target: R, candidates: [R], limit: Size? = none) -> Rank
     if tally.score(@min_coverage) is some(score) {
       standings.push(Standing {
         position,
-        score,
-        rounded: score.round_to(12),
+        rounded_score: score.round_to(12),
         coverage: tally.coverage(),
       })
     } else {
@@ -134,6 +134,7 @@ pub fn Scale.rank(self, target: R, candidates: [R], limit: Size? = none) -> Rank
   var matches = List<Match>()
   for at, standing in standings {
     invariant matches.size == at  // Every standing that was kept becomes a match.
+    invariant every found in matches { 0.0 <= found.score <= 1.0 }
     invariant every done, found in matches { identical(found.place(), standings[done].place()) }
 
     invariant every found in matches {
@@ -144,8 +145,11 @@ pub fn Scale.rank(self, target: R, candidates: [R], limit: Size? = none) -> Rank
         )
     }
 
-    Standing { position, score, coverage, .. } = standing
-    parts = @explain(@terms(values, candidates[position], :candidate(position))).parts
+    position = standing.position
+    Comparison { score: known, coverage, parts } =
+      @explain(@terms(values, candidates[position], :candidate(position)))
+    prove known is not none  // So the panic below can't happen.
+    score = known else panic("a candidate that had a score still has one")
     matches.push(Match { position, score, coverage, parts })
   }
 
@@ -165,12 +169,6 @@ fn keep_best(edit standings: List<Standing>, limit: Size) {
     }
   }
 
-  claim every j, later in standings {
-    every i in 0..j { standings[i].score >= later.score - 1.001e-12 }
-  } by {
-    rounding_hides_little(standings[i].score, later.score)
-  }
-
   // Nobody who was dropped beats anybody who was kept.
   claim every standing in old standings {
     (any kept in standings { identical(kept, standing) })
@@ -183,23 +181,28 @@ fn keep_best(edit standings: List<Standing>, limit: Size) {
 
 // The sort is stable, so candidates that tie on both counts stay in their order.
 fn is_better(a: Standing, b: Standing) -> Bool {
-  a.rounded > b.rounded or (a.rounded == b.rounded and a.coverage > b.coverage)
+  a.rounded_score > b.rounded_score
+    or (a.rounded_score == b.rounded_score and a.coverage > b.coverage)
 }
 
 // What decides a candidate's place in a ranking.
-spec data Place { position: Int, score: F64, coverage: F64 }
+spec data Place { position: Int, rounded_score: F64, coverage: F64 }
 
 spec fn Match.place(self) -> Place {
-  Place { position: @position, score: @score, coverage: @coverage }
+  Place { position: @position, rounded_score: ranked_as(@score), coverage: @coverage }
 }
 
 spec fn Standing.place(self) -> Place {
-  Place { position: @position, score: @score, coverage: @coverage }
+  Place { position: @position, rounded_score: @rounded_score, coverage: @coverage }
 }
 
 spec fn Scale.place_for(self, position: Int, target: R, candidate: R) -> Place {
   terms = @terms_for(target, candidate)
-  Place { position, score: gower.mean_of(terms), coverage: gower.coverage_of(terms) }
+  Place {
+    position,
+    rounded_score: ranked_as(gower.mean_of(terms)),
+    coverage: gower.coverage_of(terms),
+  }
 }
 
 spec fn Scale.can_score(self, target: R, candidate: R) -> Bool {
@@ -216,14 +219,16 @@ spec fn ranked_as(score: F64) -> F64 {
   score.round_to(12)
 }
 
-proof fn rounding_hides_little(a: Similarity, b: Similarity) {
-  claim if ranked_as(a) >= ranked_as(b) { a >= b - 1.001e-12 }
+proof fn rounding_hides_little(a: F64, b: F64) {
+  claim if 0.0 <= a <= 1.0 and 0.0 <= b <= 1.0 and ranked_as(a) >= ranked_as(b) {
+    a >= b - 1.001e-12
+  }
 }
 
 spec fn comes_before(a: Place, b: Place) -> Bool {
   opaque
 
-  if ranked_as(a.score) != ranked_as(b.score) { return ranked_as(a.score) > ranked_as(b.score) }
+  if a.rounded_score != b.rounded_score { return a.rounded_score > b.rounded_score }
   if a.coverage != b.coverage { return a.coverage > b.coverage }
   a.position < b.position
 }
