@@ -155,6 +155,7 @@ The proofs stop here:
   largest F64 apart, and a fitted one whose ends are the same up to rounding.
 - Formulas are proved as they're worked out in floating point, with no bound on the rounding.
 - They're checked with Int as the record type, and with the demo's and the benchmark's records.
+  Those on stated spans have a scale of one field, whose record is just its number.
 - They say nothing of a call that panics. Two assumptions are checked at run time: that there are
   under 2^31 fields, and that a field only compares values that it read itself.
 

@@ -44,8 +44,8 @@ fn count_in_both(a: [Text], b: [Text]) -> Size {
   var count = 0, j = 0
   for i, label in a {
     // The count is right so far, and none of a's remaining labels can be before j.
-    invariant count <= j <= b.size
     invariant count == a[..i].count(earlier => b.has(earlier))
+    invariant count <= j <= b.size
     invariant every k in 0..j {
       every m in i..a.size { b[k] < a[m] }
     }

@@ -60,6 +60,12 @@ pub proof fn whole_turns_change_no_similarity(
 
 fn as_number(value: F64) -> F64? { value }
 
+pub fn reported_span(stated: Span, reference: [F64]) -> Span? {
+  claim if succeeds { identical(result, some(stated)) }
+
+  likeness.fit([Field.number("size", as_number, span: stated)], reference).span("size")
+}
+
 // Declares a number with a stated span, fits it, and returns the similarity that a comparison
 // reports. The reference has no part in that, however narrow the span or far outside it a and b
 // are.
@@ -82,10 +88,9 @@ pub fn reported_within(span: Span, reference: [F64], a: F64, b: F64) -> F64? {
   }
 
   scale = likeness.fit([Field.number("size", as_number, span: span)], reference)
-
-  // The scale reports the span just as it was stated.
-  prove identical(scale.span("size"), some(span))
   parts = scale.compare(a, b).parts
+
+  // The formula's result is in range, so it's what the one part holds.
   spec formula = spans.Ruler.stated(span).similarity(spans.Finite(a), spans.Finite(b))
   prove formula is some(expected) and 0.0 <= expected <= 1.0
   prove parts[0].weight == 1 and parts[0].finding is :compared(_)

@@ -113,6 +113,8 @@ pub fn Scale.rank(self, target: R, candidates: [R], limit: Size? = none) -> Rank
 
   spec scored = standings
   keep_best(edit standings, limit else candidates.size)
+
+  // What keep_best says of the standings that it dropped is true of their candidates.
   prove every standing in scored {
     (any kept in standings { kept.position == standing.position }) or every kept in standings {
       comes_before(

@@ -20,6 +20,9 @@ internal fn Ruler.span(self) -> Span? {
 
 // A stated span is meant exactly, so it isn't taken for rounding however near its ends are.
 internal fn Ruler.similarity(self, a: Finite, b: Finite) -> Similarity? {
+  claim (result is none) == (self is :fitted(none))
+  claim if self is :fitted(some(span)) { identical(result, some(span.similarity(a, b))) }
+
   match self {
     :stated(span) => span.plain_similarity(a, b)
     :fitted(span) => (try span).similarity(a, b)
