@@ -6,7 +6,8 @@ None.
 ## Rules that must always hold
 1. A missing value never counts as agreement, and nor does a blank cell: a text of nothing but
    spaces, tabs, carriage returns and line feeds.
-2. A pair with too little in common is reported as incomparable, and never gets a score or a rank.
+2. A pair with too little in common is reported as incomparable, and never gets a score, bounds
+   or a rank.
 3. Changing a numeric field's units doesn't change a score beyond rounding. Where its span is
    stated, that holds whatever the reference is, since the reference has no effect on the field's
    similarity. A fitted span has the limit that README.md gives, for noise in the usual value.
@@ -16,7 +17,14 @@ None.
 5. Cyclic values wrap exactly, so December is one month from January.
 6. A score is from 0 to 1, whichever record comes first, and the fields' contributions add up to it.
 7. A ranking goes by the score rounded to twelve decimal places, then by coverage, and then by
-   position. It leaves out nobody who comes before a record that it shows.
+   position. It leaves out nobody who comes before a record that it shows. A search does the same
+   among the candidates that it lets through, going by the least if its order is cautious.
+8. A search accounts for every candidate exactly once, and every match meets every condition. A
+   candidate that lacks a field fails every condition on it.
+9. On the same scale, however a pair's gaps are filled in, its score stays between its least and its
+   most, up to rounding.
+10. In the cautious order, on the same scale, erasing one of a candidate's values never moves it up
+    or gets it in.
 
 ## Other rules
 - Too little in common is less than half of the total weight, unless the caller chooses another share.
@@ -24,7 +32,8 @@ None.
   blank cell with `words()`, and gets an empty list, has to return `none` for it.
 - "A few" extreme numbers is up to the square root of the number of reference values, and up to a
   quarter of them, so none of three and 10 of 100. More can be taken as the field's real variation.
-- A gap doesn't cost a record its place: a thin record with a higher score comes before a fuller one.
+- In the order by score, a gap doesn't cost a record its place: a thin record with a higher score
+  comes before a fuller one.
 - A field of weight 0 is shown in results, but counts toward neither the score nor the coverage.
 - An incomparable pair shows each field's similarity, but all its contributions are 0.
 - A set ignores order, repeats, and blank labels that are beside real ones.
@@ -34,6 +43,14 @@ None.
 - A ranking rounds as `round_to(12)` does, so a score within a last bit of a halfway point may go
   up where its exact digits would go down.
 - Fitting reads only the numeric fields, so an unknown grade is refused when its record is compared.
-- One bad value fails a whole ranking, even in a candidate that the limit would have left out.
+- One bad value fails a whole ranking or search, even in a candidate that a condition, the floor or
+  the limit would have left out. Only a skipped candidate isn't read.
+- A search that has several faults reports the first of: a bad value in the target, the conditions
+  in their order, the floor, the positions to skip, and a bad value in a candidate.
+- A level or a floor has to be from 0 to 1 before it's rounded, so 1.0000000000001 is refused.
+- An amount for a grade or a cycle may have a fraction, so within 1.5 allows one step. Steps get no
+  allowance for rounding. A number's allowance is exactly fitting's, 8 × 2^-52, or about 1.8e-15.
+- A condition that's given twice is listed twice for a candidate that fails it.
+- Every set includes a target's set that's known to be empty, but a missing set doesn't.
 - Fields need different names. A grade field needs at least two grades, with none blank or repeated,
   and a period is at least 2.
