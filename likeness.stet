@@ -15,6 +15,7 @@ import ./span as spans { Finite, Ruler }
 pub type Similarity = gower.Similarity
 pub type Side = gower.Side
 pub type Finding = gower.Finding
+pub type Bounds = gower.Bounds
 pub type Span = spans.Span
 pub type Period = cycle.Period
 
@@ -72,6 +73,22 @@ pub data Part { field: Text, weight: u32, finding: Finding, contribution: F64 }
 // The score is from 0 to 1, or none if the pair is incomparable. The coverage is the share of the
 // total weight that could be compared. There's a part for each field, in the order declared.
 pub data Comparison { score: F64?, coverage: F64, parts: List<Part> }
+
+// The least and the most that the pair could score, or none if it's incomparable.
+pub fn Comparison.bounds(self) -> Bounds? {
+  claim (result is none) == (@score is none)
+  claim if result is some(bounds) { are_bounds_of(bounds, @parts) }
+
+  if @score is none { none } else { bounds_of(@parts) }
+}
+
+// Bounds are worked out on request, so that a caller who doesn't want them doesn't pay for them.
+fn bounds_of(parts: [Part]) -> Bounds {
+  claim are_bounds_of(result, parts)
+
+  tally = Tally.of(parts.map(part => Term { weight: part.weight, finding: part.finding }))
+  Bounds { least: tally.least(), most: tally.most() }
+}
 
 // Fields that have been fitted to a reference collection. It keeps none of the records.
 pub type Scale<R> { fields: List<Field<R>>, pub readonly min_coverage: F64 }
@@ -259,6 +276,12 @@ spec fn is_coverage_of(coverage: F64, parts: [Part]) -> Bool {
 
 spec fn terms_shown(parts: [Part]) -> [Term] {
   parts.map(part => Term { weight: part.weight, finding: part.finding })
+}
+
+spec fn are_bounds_of(bounds: Bounds, parts: [Part]) -> Bool {
+  terms = terms_shown(parts)
+  if gower.compared_weight_of(terms) == 0 { return bounds.least == 0.0 and bounds.most == 1.0 }
+  identical(bounds.least, gower.least_of(terms)) and identical(bounds.most, gower.most_of(terms))
 }
 
 spec fn follows_from_parts(comparison: Comparison, min_coverage: F64) -> Bool {

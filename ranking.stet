@@ -6,6 +6,13 @@ part of likeness
 // in a Comparison.
 pub data Match { position: Size, score: F64, coverage: F64, parts: List<Part> }
 
+// The least and the most that the candidate could score.
+pub fn Match.bounds(self) -> Bounds {
+  claim are_bounds_of(result, @parts)
+
+  bounds_of(@parts)
+}
+
 // A candidate that shares too little with the target. Scale.compare says which fields are lacking.
 pub data Incomparable { position: Size, coverage: F64 }
 

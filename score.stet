@@ -20,6 +20,9 @@ pub type Finding = compared(Similarity) | missing(Side) | no_scale
 // One field's share of the formula.
 pub data Term { weight: u32, finding: Finding }
 
+// What a pair would score if every field that wasn't compared had a similarity of 0, or of 1.
+pub data Bounds { least: F64, most: F64 }
+
 // The sums over a pair's fields. Weights are whole numbers so that their sums are exact, and a pair
 // that's right at the minimum coverage can't fall under it by rounding.
 pub data Tally { total_weight: Int, compared_weight: Int, agreement: F64 }
@@ -77,6 +80,23 @@ pub fn Tally.contribution(self, term: Term) -> F64 {
   if term.finding is :compared(_) { term.agreement() / F64(@compared_weight) } else { 0.0 }
 }
 
+// This isn't worked out as score * coverage, which rounding could raise when a value is erased.
+pub fn Tally.least(self) -> F64 {
+  claim 0.0 <= result <= 1.0
+
+  if @compared_weight == 0 { 0.0 } else { @agreement / F64(@total_weight) }
+}
+
+pub fn Tally.most(self) -> F64 {
+  claim 0.0 <= result <= 1.0
+
+  if @compared_weight == 0 { return 1.0 }
+
+  // As in Tally.of, rounding can take the sum past weights that add up to more than 2^53.
+  total = F64(@total_weight)
+  min(@agreement + F64(@total_weight - @compared_weight), total) / total
+}
+
 // The rest is the formula as the claims state it. It shares no code with Tally, which it checks.
 
 pub spec fn total_weight_of(terms: [Term]) -> Int { terms.sum(term => Int(term.weight)) }
@@ -110,7 +130,19 @@ pub spec fn mean_of(terms: [Term]) -> F64 {
   min(agreement_of(terms), weight) / weight
 }
 
-// What one of the terms adds to that score.
+// The mean over every field, where those that weren't compared add nothing.
+pub spec fn least_of(terms: [Term]) -> F64 {
+  min(agreement_of(terms), float_of(compared_weight_of(terms))) / float_of(total_weight_of(terms))
+}
+
+// The mean over every field, where those that weren't compared add their whole weight.
+pub spec fn most_of(terms: [Term]) -> F64 {
+  total = float_of(total_weight_of(terms))
+  gaps = float_of(total_weight_of(terms) - compared_weight_of(terms))
+  min(min(agreement_of(terms), float_of(compared_weight_of(terms))) + gaps, total) / total
+}
+
+// What one of the terms adds to the score.
 pub spec fn share_of(term: Term, terms: [Term]) -> F64 {
   :compared(similarity) = term.finding else return 0.0
   F64(term.weight) * similarity / float_of(compared_weight_of(terms))

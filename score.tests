@@ -37,3 +37,13 @@ test "weights too large to add up exactly still give a score of at most 1" {
   terms = List.filled(3_000_000, compared(u32.max_value(), 1.0))
   expect Tally.of(terms).score(0.0) == 1.0
 }
+
+test "the bounds count each gap as 0 or as 1" {
+  tally = Tally.of([compared(3, 1.0), compared(1, 0.5), missing(4)])
+  expect tally.least() == 0.4375 and tally.most() == 0.9375
+}
+
+test "with no gaps, both bounds are exactly the score" (terms: List<Term>) {
+  tally = Tally.of(terms.filter(term => term.finding is :compared(_)))
+  if tally.score(0.0) is some(score) { expect tally.least() == score and tally.most() == score }
+}

@@ -119,6 +119,49 @@ test "a comparison agrees with the model" (setup: Setup, x: Item, y: Item) {
   }
 
   if comparison.score is some(actual) { expect actual.is_near(score, 1e-14) }
+
+  expect (comparison.bounds() is not none) == is_comparable
+  if comparison.bounds() is some(bounds) {
+    expect bounds.least.is_near(setup.score_with_gaps_at(1.0, distances), 1e-14)
+    expect bounds.most.is_near(setup.score_with_gaps_at(0.0, distances), 1e-14)
+  }
+}
+
+fn Setup.score_with_gaps_at(self, gap_distance: F64, distances: [F64?]) -> F64 {
+  var sum = 0.0, total = 0.0
+  for at, weight in @weights {
+    sum += F64(weight) * (1.0 - (distances[at] else gap_distance))
+    total += F64(weight)
+  }
+
+  sum / total
+}
+
+fn Item.filled_from(self, spare: Item) -> Item {
+  Item {
+    size: @size else spare.size,
+    color: @color else spare.color,
+    grade: @grade else spare.grade,
+    hour: @hour else spare.hour,
+    tags: @tags else spare.tags,
+  }
+}
+
+test "however a pair's gaps are filled in, its score stays between its least and its most" (
+  setup: Setup,
+  x: Item,
+  y: Item,
+  x_spare: Item,
+  y_spare: Item,
+) {
+  scale = setup.scale()
+  bounds = scale.compare(x, y).bounds() else return
+
+  // A gap may be left, or filled with the other record's value, or with any other.
+  filled_x = x.filled_from(each(x, y, x_spare))
+  filled_y = y.filled_from(each(y, filled_x, y_spare))
+  expect scale.compare(filled_x, filled_y).score is some(score)
+    and bounds.least <= score <= bounds.most + 1e-15
 }
 
 type Repeats = Size where it <= 60
