@@ -1,11 +1,12 @@
 // Compares records that mix numbers, categories, ordered grades, cyclic values and sets on one
-// Gower scale. Declare the fields, fit a Scale to a reference collection, and then compare or rank.
+// Gower scale. Declare the fields, fit a Scale to a reference collection, and then compare, rank or
+// search.
 
 pub module
 
 must only panic explicitly
 
-part fields, ranking
+part fields, ranking, search
 
 import ./cycle
 import ./labels { Labels, is_blank, says_nothing }

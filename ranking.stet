@@ -88,58 +88,28 @@ pub fn Scale.rank(self, target: R, candidates: [R], limit: Size? = none) -> Rank
     @are_incomparable_of(result.incomparable, target, candidates)
   }
 
-  values = @values_in(target, :target)
-  var standings = List<Standing>(), incomparable = List<Incomparable>()
-  for position, candidate in candidates {
-    invariant standings.size + incomparable.size == position
-    invariant every done in 0..position { not @has_bad_value(candidates[done]) }
-    invariant @are_incomparable_of(incomparable, target, candidates[..position])
-    invariant every standing in standings {
-      standing.position < position
-        and @is_place_of(standing.place(), target, candidates[standing.position])
-    }
+  SearchResult { matches, incomparable, .. } = @sift(target, candidates, Query { limit })
+  Ranking { matches, incomparable }
+}
 
-    invariant is_by_position(standings)
-    invariant every done in 0..position {
-      if @can_score(target, candidates[done]) {
-        any standing in standings { standing.position == done }
-      }
-    }
-
-    tally = Tally.of(@terms(values, candidate, :candidate(position)))
-    if tally.score(@min_coverage) is some(score) {
-      standings.push(Standing {
-        position,
-        rounded_score: score.round_to(12),
-        coverage: tally.coverage(),
-      })
-    } else {
-      incomparable.push(Incomparable { position, coverage: tally.coverage() })
-    }
+// Reading the best again costs less than keeping the parts of every candidate.
+fn Scale.matches_for(
+  self,
+  standings: [Standing],
+  values: [Value?],
+  target: ProofOnly<R>,
+  candidates: [R],
+) -> List<Match> fails BadValue {
+  require values.size == @fields.size
+  proved require @are_values_of(values, target)
+  proved require every standing in standings {
+    standing.position < candidates.size
+      and not @has_bad_value(candidates[standing.position])
+      and @is_place_of(standing.place(), target, candidates[standing.position])
   }
 
-  spec scored = standings
-  keep_best(edit standings, limit else candidates.size)
+  claim succeeds
 
-  // What keep_best says of the standings that it dropped is true of their candidates.
-  prove every standing in scored {
-    (any kept in standings { kept.position == standing.position }) or every kept in standings {
-      comes_before(
-        kept.place(),
-        @place_for(standing.position, target, candidates[standing.position]),
-      )
-    }
-  }
-
-  prove every position, candidate in candidates {
-    if @can_score(target, candidate) {
-      (any kept in standings { kept.position == position }) or every kept in standings {
-        comes_before(kept.place(), @place_for(position, target, candidate))
-      }
-    }
-  }
-
-  // Reading the best again costs less than keeping the parts of every candidate.
   var matches = List<Match>()
   for at, standing in standings {
     invariant matches.size == at  // Every standing that was kept becomes a match.
@@ -162,7 +132,7 @@ pub fn Scale.rank(self, target: R, candidates: [R], limit: Size? = none) -> Rank
     matches.push(Match { position, score, coverage, parts })
   }
 
-  Ranking { matches, incomparable }
+  matches
 }
 
 fn keep_best(edit standings: List<Standing>, limit: Size) {

@@ -1,5 +1,5 @@
 // Searches of seven houses, through what a caller can use.
-import likeness { Bounds, Field, Scale, Span }
+import likeness { BadValue, Bounds, Field, Incomparable, Scale, SearchError, SearchResult, Span }
 
 data House { area: F64?, style: Text?, month: Int?, tags: List<Text>? }
 
@@ -52,4 +52,46 @@ test "an incomparable pair has no bounds" {
 test "a number that has no span is a gap in the bounds" {
   spanless = likeness.fit([Field.number("area", area), Field.category("style", style)], [])
   expect spanless.compare(target, target).bounds() == Bounds { least: 0.5, most: 1.0 }
+}
+
+fn positions(result: SearchResult) -> List<Int> { result.matches.map(found => Int(found.position)) }
+
+test "with no options, a search gives the ranking" {
+  result = scale().search(target, houses)
+  expect positions(result) == [0, 1, 3, 2, 6, 4]
+  expect result.matches == scale().rank(target, houses).matches
+  expect result.incomparable == [Incomparable { position: 5, coverage: 0.25 }]
+  expect result.skipped == 0 and result.beyond_limit == 0
+}
+
+test "skipping shifts no position, counts a repeat once, and comes before being incomparable" {
+  result = scale().search(target, houses, skip: [5, 0, 5], limit: 3)
+  expect positions(result) == [1, 3, 2] and result.incomparable.is_empty()
+  expect result.skipped == 2 and result.beyond_limit == 2
+}
+
+test "the matches of one search can be skipped in the next" {
+  seen = scale().search(target, houses, limit: 2).matches.map(found => found.position)
+  expect positions(scale().search(target, houses, skip: seen, limit: 2)) == [3, 2]
+}
+
+test "a position to skip has to be in the list" {
+  position = each(7, -1, Int.max_value())
+  expect scale()
+    .search(target, each(houses, []), skip: [position]) fails SearchError.skip_out_of_range(
+      position
+    )
+  expect scale().search(target, [], skip: [0]) fails SearchError.skip_out_of_range(0)
+  expect "{SearchError.skip_out_of_range(7)}" == "there's no candidate at position 7 to skip"
+}
+
+fn area_unless_flat(house: House) -> F64? {
+  if house.style == "flat" { panic("a skipped candidate was read") }
+  house.area
+}
+
+test "a skipped candidate isn't read" {
+  fields = [Field.number("area", area_unless_flat, span: Span { low: 0.0, high: 100.0 })]
+  candidates = [House { ..target, style: "flat" }, target]
+  expect positions(likeness.fit(fields, []).search(target, candidates, skip: [0])) == [1]
 }
