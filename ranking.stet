@@ -19,9 +19,10 @@ pub data Incomparable { position: Size, coverage: F64 }
 // The matches are best first, and the incomparable candidates are in their original order.
 pub data Ranking { matches: List<Match>, incomparable: List<Incomparable> }
 
-// This has just what the sort needs, since a larger one is slower to move.
-type Standing { position: Size, rounded_score: F64, coverage: F64 } where 0.0 <= coverage <= 1.0
-  claim not @rounded_score.is_nan()
+// This has just what the sort needs, since a larger one is slower to move. The figure is the score
+// or the least, whichever the order goes by, after rounding.
+type Standing { position: Size, figure: F64, coverage: F64 } where 0.0 <= coverage <= 1.0
+  claim not @figure.is_nan()
 
 // Compares each candidate with the target. Of two scores that round to the same twelve decimal
 // places, the one with more coverage comes first, and then the earlier candidate. The scores are
@@ -53,7 +54,7 @@ pub fn Scale.rank(self, target: R, candidates: [R], limit: Size? = none) -> Rank
   claim if succeeds {
     every found in result.matches {
       found.position < candidates.size
-        and @is_place_of(found.place(), target, candidates[found.position])
+        and @is_place_of(found.place(:by_score), target, candidates[found.position], :by_score)
         and @are_parts_for(found.parts, target, candidates[found.position])
         and follows_from_parts(
           Comparison { score: found.score, coverage: found.coverage, parts: found.parts },
@@ -66,7 +67,7 @@ pub fn Scale.rank(self, target: R, candidates: [R], limit: Size? = none) -> Rank
   claim if succeeds {
     every j, later in result.matches {
       every i in 0..j {
-        comes_before(result.matches[i].place(), later.place())
+        comes_before(result.matches[i].place(:by_score), later.place(:by_score))
           and result.matches[i].position != later.position
       }
     }
@@ -78,7 +79,7 @@ pub fn Scale.rank(self, target: R, candidates: [R], limit: Size? = none) -> Rank
       if @can_score(target, candidate) {
         (any found in result.matches { found.position == position })
           or every found in result.matches {
-            comes_before(found.place(), @place_for(position, target, candidate))
+            comes_before(found.place(:by_score), @place_for(position, target, candidate, :by_score))
           }
       }
     }
@@ -97,15 +98,16 @@ fn Scale.matches_for(
   self,
   standings: [Standing],
   values: [Value?],
-  target: ProofOnly<R>,
   candidates: [R],
+  target: ProofOnly<R>,
+  order: ProofOnly<Order>,
 ) -> List<Match> fails BadValue {
   require values.size == @fields.size
   proved require @are_values_of(values, target)
   proved require every standing in standings {
     standing.position < candidates.size
       and not @has_bad_value(candidates[standing.position])
-      and @is_place_of(standing.place(), target, candidates[standing.position])
+      and @is_place_of(standing.place(), target, candidates[standing.position], order)
   }
 
   claim succeeds
@@ -114,7 +116,9 @@ fn Scale.matches_for(
   for at, standing in standings {
     invariant matches.size == at  // Every standing that was kept becomes a match.
     invariant every found in matches { 0.0 <= found.score <= 1.0 }
-    invariant every done, found in matches { identical(found.place(), standings[done].place()) }
+    invariant every done, found in matches {
+      identical(found.place(order), standings[done].place())
+    }
 
     invariant every found in matches {
       @are_parts_for(found.parts, target, candidates[found.position])
@@ -160,36 +164,49 @@ fn keep_best(edit standings: List<Standing>, limit: Size) {
 
 // The sort is stable, so candidates that tie on both counts stay in their order.
 fn is_better(a: Standing, b: Standing) -> Bool {
-  a.rounded_score > b.rounded_score
-    or (a.rounded_score == b.rounded_score and a.coverage > b.coverage)
+  a.figure > b.figure or (a.figure == b.figure and a.coverage > b.coverage)
+}
+
+// Figures are rounded before they're compared, so that a last bit decides nothing.
+fn rounded(figure: F64) -> F64 {
+  claim identical(result, ranked_as(figure))
+
+  figure.round_to(12)
 }
 
 // What decides a candidate's place in a ranking.
-spec data Place { position: Int, rounded_score: F64, coverage: F64 }
+spec data Place { position: Int, figure: F64, coverage: F64 }
 
-spec fn Match.place(self) -> Place {
-  Place { position: @position, rounded_score: ranked_as(@score), coverage: @coverage }
+spec fn Match.place(self, order: Order) -> Place {
+  figure = match order {
+    :by_score => @score
+    :cautious => gower.least_of(terms_shown(@parts))
+  }
+
+  Place { position: @position, figure: ranked_as(figure), coverage: @coverage }
 }
 
 spec fn Standing.place(self) -> Place {
-  Place { position: @position, rounded_score: @rounded_score, coverage: @coverage }
+  Place { position: @position, figure: @figure, coverage: @coverage }
 }
 
-spec fn Scale.place_for(self, position: Int, target: R, candidate: R) -> Place {
+spec fn Scale.place_for(self, position: Int, target: R, candidate: R, order: Order) -> Place {
   terms = @terms_for(target, candidate)
-  Place {
-    position,
-    rounded_score: ranked_as(gower.mean_of(terms)),
-    coverage: gower.coverage_of(terms),
+  figure = match order {
+    :by_score => gower.mean_of(terms)
+    :cautious => gower.least_of(terms)
   }
+
+  Place { position, figure: ranked_as(figure), coverage: gower.coverage_of(terms) }
 }
 
 spec fn Scale.can_score(self, target: R, candidate: R) -> Bool {
   gower.is_comparable(@terms_for(target, candidate), @min_coverage)
 }
 
-spec fn Scale.is_place_of(self, place: Place, target: R, candidate: R) -> Bool {
-  @can_score(target, candidate) and identical(place, @place_for(place.position, target, candidate))
+spec fn Scale.is_place_of(self, place: Place, target: R, candidate: R, order: Order) -> Bool {
+  @can_score(target, candidate)
+    and identical(place, @place_for(place.position, target, candidate, order))
 }
 
 spec fn ranked_as(score: F64) -> F64 {
@@ -207,7 +224,7 @@ proof fn rounding_hides_little(a: F64, b: F64) {
 spec fn comes_before(a: Place, b: Place) -> Bool {
   opaque
 
-  if a.rounded_score != b.rounded_score { return a.rounded_score > b.rounded_score }
+  if a.figure != b.figure { return a.figure > b.figure }
   if a.coverage != b.coverage { return a.coverage > b.coverage }
   a.position < b.position
 }

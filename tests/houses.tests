@@ -61,7 +61,7 @@ test "with no options, a search gives the ranking" {
   expect positions(result) == [0, 1, 3, 2, 6, 4]
   expect result.matches == scale().rank(target, houses).matches
   expect result.incomparable == [Incomparable { position: 5, coverage: 0.25 }]
-  expect result.skipped == 0 and result.beyond_limit == 0
+  expect result.skipped == 0 and result.under_floor == 0 and result.beyond_limit == 0
 }
 
 test "skipping shifts no position, counts a repeat once, and comes before being incomparable" {
@@ -94,4 +94,44 @@ test "a skipped candidate isn't read" {
   fields = [Field.number("area", area_unless_flat, span: Span { low: 0.0, high: 100.0 })]
   candidates = [House { ..target, style: "flat" }, target]
   expect positions(likeness.fit(fields, []).search(target, candidates, skip: [0])) == [1]
+}
+
+test "the cautious order goes by the least, and still reports the score" {
+  result = scale().search(target, houses, order: :cautious)
+  expect positions(result) == [0, 2, 3, 6, 1, 4]
+  (full, thin) = (result.matches[3], result.matches[4])
+  expect full.bounds().least == 0.5 and thin.bounds().least == 0.5
+  expect thin.score == 1.0
+}
+
+test "a floor applies to the chosen order's figure, and comes before the limit" {
+  cautious = scale().search(target, houses, skip: [0, 0], order: :cautious, floor: 0.5, limit: 2)
+  expect positions(cautious) == [2, 3]
+  expect cautious.skipped == 1 and cautious.incomparable.size == 1
+  expect cautious.under_floor == 1 and cautious.beyond_limit == 2
+
+  by_score = scale().search(target, houses, skip: [0], floor: 0.95)
+  expect positions(by_score) == [1, 3] and by_score.under_floor == 3
+
+  // Candidate 1 scores 1, but its least is 0.5.
+  expect positions(scale().search(target, houses, order: :cautious, floor: 0.95)) == [0]
+}
+
+fn as_number(value: F64) -> F64? { value }
+
+fn number_scale() -> Scale<F64> {
+  likeness.fit([Field.number("size", as_number, span: Span { low: 0.0, high: 10.0 })], [])
+}
+
+// 10 against 2 scores 0.19999999999999996.
+test "a figure and the floor are both rounded to twelve places" {
+  (floor, count) = each((0.2, 1), (0.2000000000004, 1), (0.2000000000006, 0), (0.0, 1), (1.0, 0))
+  result = number_scale().search(2.0, [10.0], order: each(likeness.Order.all), floor: floor)
+  expect result.matches.size == count and result.under_floor == 1 - count
+}
+
+test "a floor has to be from 0 to 1" {
+  floor = each(F64.nan(), -1e-300, 1.0000000000001, F64.infinity())
+  expect scale().search(target, each(houses, []), floor: floor) fails SearchError.floor_out_of_range
+  expect "{SearchError.floor_out_of_range}" == "the floor has to be from 0 to 1"
 }
