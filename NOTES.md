@@ -45,8 +45,8 @@ None.
 - Fitting reads only the numeric fields, so an unknown grade is refused when its record is compared.
 - One bad value fails a whole ranking or search, even in a candidate that a condition, the floor or
   the limit would have left out. Only a skipped candidate isn't read.
-- A search that has several faults reports the first of: a bad value in the target, the conditions
-  in their order, the floor, the positions to skip, and a bad value in a candidate.
+- A search with several faults reports one. It checks the conditions in order, then the floor and
+  the positions to skip, before it reads any candidate.
 - A level or a floor has to be from 0 to 1 before it's rounded, so 1.0000000000001 is refused.
 - An amount for a grade or a cycle may have a fraction, so within 1.5 allows one step. Steps get no
   allowance for rounding. A number's allowance is exactly fitting's, 8 × 2^-52, or about 1.8e-15.

@@ -130,7 +130,8 @@ fn unless_all_blank(take given: List<Text>) -> List<Text>? {
   if not given.is_empty() and given.all(label => is_blank(label)) { none } else { given }
 }
 
-fn Field.term(self, target: Value?, other: Value?) -> Term {
+// This and Field.compare run for every field of every candidate, where a call costs a few percent.
+inline fn Field.term(self, target: Value?, other: Value?) -> Term {
   claim result.weight == @weight
   claim (result.finding is :missing(_)) == (target is none or other is none)
   claim every x: R {
@@ -149,7 +150,7 @@ fn Field.term(self, target: Value?, other: Value?) -> Term {
   Term { weight: @weight, finding }
 }
 
-fn Field.compare(self, target: Value, other: Value) -> Finding {
+inline fn Field.compare(self, target: Value, other: Value) -> Finding {
   match (@kind, target, other) {
     (:number(_, ruler), :number(a), :number(b)) =>
       :compared(ruler.similarity(a, b) else return :no_scale)

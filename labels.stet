@@ -35,6 +35,20 @@ pub fn Labels.similarity(self, other: Labels) -> Similarity {
   if in_either == 0 { 1.0 } else { fraction(in_both, in_either) }
 }
 
+// This stops at the first label that's lacking, so a large wanted set costs a small one little.
+pub fn Labels.has_all(self, wanted: Labels) -> Bool {
+  claim result == every label in wanted.sorted { @sorted.has(label) }
+
+  wanted.sorted.all(label => @has(label))
+}
+
+fn Labels.has(self, label: Text) -> Bool {
+  claim result == @sorted.has(label)
+
+  at = @sorted.partition_point(other => other < label)
+  at < @sorted.size and @sorted[at] == label
+}
+
 // Looks for each of a's labels in b by binary search, so that b's size costs little.
 fn count_in_both(a: [Text], b: [Text]) -> Size {
   proved require is_ascending(a) and is_ascending(b)

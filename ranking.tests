@@ -158,3 +158,11 @@ test "a small candidate is cheap, wherever its labels fall among a large target'
     found => found.score == F64(shared_count) / F64(count + 2 - shared_count)
   )
 }
+
+test "includes doesn't read through a large target for each small candidate" {
+  count = 100_000
+  target = List.filled_by(count, at => "m{at.zero_pad(5)}")
+  candidates: List<List<Text>> = List.filled(count, ["m00000", "m99999"]) + [target]
+  result = fit([Field.set("words", as_words)], []).search(target, candidates, [:includes("words")])
+  expect result.matches.map(found => found.position) == [count] and result.rejected.size == count
+}

@@ -11,17 +11,34 @@ pub type Order = by_score | cautious
 pub data SearchResult {
   skipped: Size,
   incomparable: List<Incomparable>,
+  rejected: List<Rejected>,
   under_floor: Size,
   beyond_limit: Size,
   matches: List<Match>,
 }
 
-// Why a search makes no sense.
-pub type SearchError = floor_out_of_range | skip_out_of_range(Int)
+// Why a search makes no sense. A Text is a field's name.
+pub type SearchError =
+  | unknown_field(Text)
+  | no_distance(Text)
+  | not_a_set(Text)
+  | level_out_of_range(Text)
+  | bad_amount(Text)
+  | no_span(Text)
+  | target_lacks(Text)
+  | floor_out_of_range
+  | skip_out_of_range(Int)
 
 SearchError is Shown {
   fn text(self) -> Text {
     match self {
+      :unknown_field(name) => "no field is named {name}"
+      :no_distance(name) => "within needs a number, a grade or a cycle, and {name} isn't one"
+      :not_a_set(name) => "includes needs a set, and {name} isn't one"
+      :level_out_of_range(name) => "the level for {name} has to be from 0 to 1"
+      :bad_amount(name) => "the amount for {name} has to be finite, and not negative"
+      :no_span(name) => "alike needs a span, and {name} has none"
+      :target_lacks(name) => "the target lacks {name}, so the only condition on it can be present"
       :floor_out_of_range => "the floor has to be from 0 to 1"
       :skip_out_of_range(position) => "there's no candidate at position {position} to skip"
     }
@@ -29,10 +46,16 @@ SearchError is Shown {
 }
 
 // A search's options. The defaults give a plain ranking.
-data Query { skip: [Int] = [], order: Order = :by_score, floor: F64? = none, limit: Size? = none }
+data Query {
+  conditions: [Condition] = [],
+  skip: [Int] = [],
+  order: Order = :by_score,
+  floor: F64? = none,
+  limit: Size? = none,
+}
 
-// Ranks the candidates as `rank` does, apart from those at the positions in `skip`, which aren't
-// read. Every position is one in the list that was passed in.
+// Ranks the candidates that meet all the conditions, as `rank` does. Those at the positions in
+// `skip` aren't read. Every position is one in the list that was passed in.
 //
 // The order chooses the figure to rank by. A floor, from 0 to 1, drops the candidates whose figure
 // is under it, when both are rounded to twelve decimal places.
@@ -40,36 +63,54 @@ pub fn Scale.search(
   self,
   target: R,
   candidates: [R],
+  conditions: [Condition] = [],
   skip: [Int] = [],
   order: Order = :by_score,
   floor: F64? = none,
   limit: Size? = none,
 ) -> SearchResult fails SearchError | BadValue {
+  for condition in conditions {
+    at = @field_position(condition.field()) else fail SearchError.unknown_field(condition.field())
+    @fields[at].check_condition(condition, target)
+  }
+
   if floor is some(level) and not (0.0 <= level <= 1.0) { fail SearchError.floor_out_of_range }
   for position in skip {
     if not (0 <= position < candidates.size) { fail SearchError.skip_out_of_range(position) }
   }
 
-  @sift(target, candidates, Query { skip, order, floor, limit })
+  @sift(target, candidates, Query { conditions, skip, order, floor, limit })
 }
 
 // Carries out a query that makes sense.
 fn Scale.sift(self, target: R, candidates: [R], query: Query) -> SearchResult fails BadValue {
   values = @values_in(target, :target)
+  named = query.conditions.map(
+    condition => @field_position(condition.field()) else panic("a condition names a field")
+  )
+
   skip = Set.of(query.skip)
   floor = query.floor.map(level => rounded(level))
+  var reading = Reading { values: List.filled(@fields.size, none) }
   var skipped: Size = 0, under_floor: Size = 0
-  var standings = List<Standing>(), incomparable = List<Incomparable>()
+  var standings = List<Standing>(), incomparable = List<Incomparable>(), rejected = List<Rejected>()
   for position, candidate in candidates {
     if skip.has(position) {
       skipped += 1
       continue
     }
 
-    tally = Tally.of(@terms(values, candidate, :candidate(position)))
+    @read(edit reading, values, candidate, :candidate(position))
+    tally = Tally.of(reading.terms)
     coverage = tally.coverage()
     score = tally.score(@min_coverage) else {
       incomparable.push(Incomparable { position, coverage })
+      continue
+    }
+
+    failures = @failures(query.conditions, named, values, reading)
+    if not failures.is_empty() {
+      rejected.push(Rejected { position, failures })
       continue
     }
 
@@ -90,6 +131,7 @@ fn Scale.sift(self, target: R, candidates: [R], query: Query) -> SearchResult fa
   SearchResult {
     skipped,
     incomparable,
+    rejected,
     under_floor,
     beyond_limit: ranked - standings.size,
     matches: @matches_for(
@@ -99,5 +141,22 @@ fn Scale.sift(self, target: R, candidates: [R], query: Query) -> SearchResult fa
       proof_only(target),
       proof_only(query.order),
     ),
+  }
+}
+
+// A candidate's value for each field, and the term that it gives against the target's. The
+// conditions need both. A search fills the same one for every candidate, to save allocating.
+type Reading { values: List<Value?> = [], terms: List<Term> = [] }
+
+fn Scale.read(self, edit reading: Reading, target: [Value?], candidate: R, origin: Origin) {
+  require target.size == @fields.size, reading.values.size == @fields.size
+  claim if succeeds {
+    reading.values.size == @fields.size and reading.terms.size == @fields.size
+  }
+
+  reading.terms.clear()
+  for at, field in @fields {
+    reading.values[at] = field.value_in(candidate, origin)
+    reading.terms.push(field.term(target[at], reading.values[at]))
   }
 }

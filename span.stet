@@ -102,6 +102,18 @@ fn a_few_of(count: Size) -> Size { min(count.isqrt(), count / 4) }
 // A change of units can merge 0.3 with 0.1 + 0.2, so nothing may depend on telling them apart.
 fn is_same(a: F64, b: F64) -> Bool { (a - b).abs() <= rounding * max(a.abs(), b.abs()) }
 
+// Says whether two numbers are at most an amount apart, or over it only by rounding.
+internal fn is_within(a: Finite, b: Finite, amount: F64) -> Bool {
+  // Halving keeps the widest gaps from overflowing.
+  excess = if (a - b).is_finite() {
+    (a - b).abs() - amount
+  } else {
+    2.0 * ((a / 2.0 - b / 2.0).abs() - amount / 2.0)
+  }
+
+  excess <= rounding * max(a.abs(), b.abs())
+}
+
 // The similarity of two numbers on a span that was fitted.
 internal fn Span.similarity(self, a: Finite, b: Finite) -> Similarity {
   // This leaves out spans that are too narrow to measure by, or so wide that they overflow.

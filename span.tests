@@ -155,3 +155,18 @@ test "a span is in the same place in any units that convert exactly" (
   expect (span.low - expected.low * unit).abs() <= F64.from_bits(1)
   expect (span.high - expected.high * unit).abs() <= F64.from_bits(1)
 }
+
+test "a number may be over an amount by rounding, and by no more" {
+  unit = each(1.0, -1.0, 2.0.powi(-900), 2.0.powi(900))
+  (bits, expected) = each((0.0, true), (8.0, true), (9.0, false))
+  (near, far) = (Finite(0.25 * unit), Finite((1.0 + bits * F64.epsilon()) * unit))
+  expect is_within(near, far, 0.75 * unit.abs()) == expected
+  expect is_within(far, near, 0.75 * unit.abs()) == expected
+}
+
+test "a gap that overflows is still measured against the amount" {
+  most = F64.max_value()
+  expect not is_within(Finite(most), Finite(-most), most)
+  expect not is_within(Finite(most), Finite(-1e300), most)
+  expect is_within(Finite(most), Finite(-1e293), most)
+}

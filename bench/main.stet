@@ -1,4 +1,4 @@
-// Times fitting and ranking on a million made-up parts, each with a field of every kind.
+// Times fitting, ranking and searching on a million made-up parts, each with a field of every kind.
 import random
 
 import likeness { Field }
@@ -46,4 +46,15 @@ fn main() {
     ranking = scale.rank(parts[0], parts, Size(limit))
     Console.print("ranked the best {ranking.matches.size} in {Clock.monotonic() - start}")
   }
+
+  target = Part { mass: 1.0, metal: "steel", finish: "ground", keyway: 90, standards: ["ISO"] }
+  conditions: List<likeness.Condition> = [
+    :alike("metal", 1.0),
+    :within("mass", 0.5),
+    :includes("standards"),
+  ]
+
+  start = Clock.monotonic()
+  result = scale.search(target, parts, conditions, skip: [0], order: :cautious, limit: 10)
+  Console.print("searched, rejecting {result.rejected.size}, in {Clock.monotonic() - start}")
 }

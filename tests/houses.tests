@@ -1,5 +1,7 @@
 // Searches of seven houses, through what a caller can use.
-import likeness { BadValue, Bounds, Field, Incomparable, Scale, SearchError, SearchResult, Span }
+import likeness {
+  BadValue, Bounds, Condition, Field, Incomparable, Scale, SearchError, SearchResult, Span,
+}
 
 data House { area: F64?, style: Text?, month: Int?, tags: List<Text>? }
 
@@ -61,6 +63,7 @@ test "with no options, a search gives the ranking" {
   expect positions(result) == [0, 1, 3, 2, 6, 4]
   expect result.matches == scale().rank(target, houses).matches
   expect result.incomparable == [Incomparable { position: 5, coverage: 0.25 }]
+  expect result.rejected.is_empty()
   expect result.skipped == 0 and result.under_floor == 0 and result.beyond_limit == 0
 }
 
@@ -134,4 +137,155 @@ test "a floor has to be from 0 to 1" {
   floor = each(F64.nan(), -1e-300, 1.0000000000001, F64.infinity())
   expect scale().search(target, each(houses, []), floor: floor) fails SearchError.floor_out_of_range
   expect "{SearchError.floor_out_of_range}" == "the floor has to be from 0 to 1"
+}
+
+// Gives a line for each rejected candidate, such as "4: style unmet, area unmet".
+fn rejections(result: SearchResult, conditions: [Condition]) -> List<Text> {
+  result.rejected.map(rejected => {
+    reasons = rejected.failures.map(
+      failure => Text("{conditions[failure.condition].field()} {failure.reason.name}")
+    )
+
+    Text("{rejected.position}: {reasons.join(", ")}")
+  })
+}
+
+const same_style_and_near: List<Condition> = [:alike("style", 1.0), :within("area", 10.0)]
+
+test "a rejected candidate has every condition that it failed, and an incomparable one has none" {
+  result = scale().search(target, houses, same_style_and_near, skip: [0])
+  expect positions(result) == [2] and result.skipped == 1
+  expect result.matches[0].parts == scale().compare(target, houses[2]).parts
+  expect result.incomparable == [Incomparable { position: 5, coverage: 0.25 }]
+  expect rejections(result, same_style_and_near)
+    == ["1: style missing", "3: style missing", "4: style unmet, area unmet", "6: style unmet"]
+}
+
+test "within goes around a cycle, and a condition applies at weight 0" {
+  conditions: List<Condition> = [:within("month", 1.0), :includes("tags")]
+  result = scale().search(target, houses, conditions)
+  expect positions(result) == [0, 2]
+  expect rejections(result, conditions) == [
+    "1: month missing",
+    "3: tags missing",
+    "4: month unmet, tags unmet",
+    "6: month unmet, tags unmet",
+  ]
+}
+
+test "a candidate that lacks the field fails even alike at 0" {
+  conditions: List<Condition> = [each(Condition.present("style"), Condition.alike("style", 0.0))]
+  result = scale().search(target, houses, conditions)
+  expect positions(result) == [0, 2, 6, 4]
+  expect rejections(result, conditions) == ["1: style missing", "3: style missing"]
+}
+
+test "every set includes one that's known to be empty, but a missing set doesn't" {
+  conditions: List<Condition> = [:includes("tags")]
+  result = scale().search(houses[6], houses, conditions)
+  expect rejections(result, conditions) == ["3: tags missing"]
+}
+
+test "a similarity and a level are both rounded to twelve places" {
+  (level, count) = each((0.2, 1), (0.2000000000004, 1), (0.2000000000006, 0))
+  result = number_scale().search(2.0, [10.0], [:alike("size", level)])
+  expect result.matches.size == count and result.rejected.size == 1 - count
+}
+
+test "within needs no span and allows for rounding, but alike needs one" {
+  spanless = likeness.fit([Field.number("area", area), Field.category("style", style)], [])
+  one = House { ..target, area: 1.0 }
+  candidates = [House { ..target, area: 1.1 }, House { ..target, area: 1.1000001 }]
+  conditions: List<Condition> = [:within("area", 0.1), :present("area")]
+  result = spanless.search(one, candidates, conditions)
+  expect positions(result) == [0] and rejections(result, conditions) == ["1: area unmet"]
+  expect result.matches[0].bounds() == Bounds { least: 0.5, most: 1.0 }
+  expect spanless.search(one, each(candidates, []), [
+    :alike("area", 0.0),
+  ]) fails SearchError.no_span("area")
+}
+
+fn as_grade(value: Text) -> Text? { value }
+
+test "within counts a grade's steps" {
+  graded = likeness.fit([Field.grade("state", as_grade, ["poor", "fair", "good"])], [])
+  conditions: List<Condition> = [:within("state", each(1.0, 1.5, 1.9999999999999998))]
+  result = graded.search("good", ["fair", "poor"], conditions)
+  expect positions(result) == [0] and rejections(result, conditions) == ["1: state unmet"]
+}
+
+fn as_step(value: Int) -> Int? { value }
+
+test "within counts a cycle's steps exactly, however long it is" {
+  long = likeness.fit([Field.cycle("step", as_step, Int.max_value())], [])
+  steps = 1 << 53
+  expect positions(long.search(0, [steps, steps + 1], [:within("step", F64(steps))])) == [0]
+  expect long.search(0, [Int.max_value() / 2], [:within("step", 1e300)]).matches.size == 1
+}
+
+test "a condition that makes no sense is refused, even with no candidates" {
+  refusals: List<(Condition, SearchError)> = [
+    (:present("colour"), :unknown_field("colour")),
+    (:alike("colour", 1.0), :unknown_field("colour")),
+    (:within("style", 1.0), :no_distance("style")),
+    (:within("tags", 1.0), :no_distance("tags")),
+    (:includes("area"), :not_a_set("area")),
+    (:alike("area", 1.5), :level_out_of_range("area")),
+    (:alike("area", 1.0000000000001), :level_out_of_range("area")),
+    (:alike("style", -0.1), :level_out_of_range("style")),
+    (:alike("area", F64.nan()), :level_out_of_range("area")),
+    (:within("area", -1.0), :bad_amount("area")),
+    (:within("area", F64.nan()), :bad_amount("area")),
+    (:within("month", F64.infinity()), :bad_amount("month")),
+  ]
+
+  (condition, error) = each(refusals)
+  expect scale().search(target, each(houses, []), [:present("area"), condition]) fails SearchError(
+    actual
+  ) and actual == error
+}
+
+test "present is the only condition on a field that the target lacks" {
+  candidates = each(houses, [])
+  expect scale()
+    .search(houses[3], candidates, [:alike("style", 1.0)]) fails SearchError.target_lacks("style")
+  expect scale().search(houses[3], candidates, [:includes("tags")]) fails SearchError.target_lacks(
+    "tags"
+  )
+  expect scale()
+    .search(houses[1], candidates, [:within("month", 6.0)]) fails SearchError.target_lacks("month")
+  expect positions(scale().search(houses[3], candidates, [:present("style")]))
+    == if candidates.is_empty() { [] } else { [0, 2, 6, 4] }
+}
+
+test "a refused condition's message names the field, and says what's wrong" {
+  messages: List<(SearchError, Text)> = [
+    (:unknown_field("colour"), "no field is named colour"),
+    (:no_distance("style"), "within needs a number, a grade or a cycle, and style isn't one"),
+    (:not_a_set("area"), "includes needs a set, and area isn't one"),
+    (:level_out_of_range("area"), "the level for area has to be from 0 to 1"),
+    (:bad_amount("area"), "the amount for area has to be finite, and not negative"),
+    (:no_span("area"), "alike needs a span, and area has none"),
+    (:target_lacks("tags"), "the target lacks tags, so the only condition on it can be present"),
+  ]
+
+  for (error, message) in messages { expect "{error}" == message }
+}
+
+test "a bad value fails the whole search, unless its candidate is skipped" {
+  var spoiled = copy houses
+  spoiled[4].area = F64.nan()
+  expect scale().search(target, spoiled, same_style_and_near, skip: [0]) fails BadValue {
+    field: "area",
+    origin: :candidate(4),
+    reason: :not_finite,
+  }
+
+  result = scale().search(target, spoiled, same_style_and_near, skip: [0, 4])
+  expect positions(result) == [2] and result.skipped == 2
+  expect scale().search(spoiled[4], [], each(same_style_and_near, [])) fails BadValue {
+    field: "area",
+    origin: :target,
+    reason: :not_finite,
+  }
 }
