@@ -1,6 +1,6 @@
 // Compares the package with a plain model that's written from the README, and shares no code with
 // it.
-import likeness { Field, Scale, Span }
+import likeness { Condition, Failure, Field, Order, Scale, SearchError, SearchResult, Span }
 
 // There are few values of each kind, so that records often agree.
 type Word = a | b | c | d
@@ -81,14 +81,18 @@ fn tags_distance(x: Item, y: Item) -> F64? {
   }
 }
 
-test "a comparison agrees with the model" (setup: Setup, x: Item, y: Item) {
-  distances = [
-    size_distance(setup.reference, x, y, setup.stated),
+fn Setup.distances(self, x: Item, y: Item) -> List<F64?> {
+  [
+    size_distance(@reference, x, y, @stated),
     color_distance(x, y),
     grade_distance(x, y),
     hour_distance(x, y),
     tags_distance(x, y),
   ]
+}
+
+test "a comparison agrees with the model" (setup: Setup, x: Item, y: Item) {
+  distances = setup.distances(x, y)
   comparison = setup.scale().compare(x, y)
   expect comparison.parts.map(part => part.field) == ["size", "color", "grade", "hour", "tags"]
 
@@ -212,4 +216,210 @@ test "a ranking is what comparing each candidate would give" (
   if limit is some(count) { matches.truncate(count) }
   expect scale.rank(target, candidates, limit.map(count => Size(count)))
     == likeness.Ranking { matches, incomparable }
+}
+
+type Column = size | color | grade | hour | tags
+type Twelfths = Int where 0 <= it <= 12
+
+// A condition, with levels and amounts that a pair often meets exactly.
+type Wish = present(Column) | alike(Column, Twelfths) | within(Column, Twelfths) | includes(Column)
+
+data Request {
+  wishes: List<Wish>,
+  skip: List<Weight>,
+  order: Order,
+  floor: Twelfths?,
+  limit: Weight?,
+}
+
+fn Wish.column(self) -> Column {
+  match self {
+    :present(column) | :alike(column, _) | :within(column, _) | :includes(column) => column
+  }
+}
+
+fn Wish.condition(self) -> Condition {
+  name = Text(@column().name)
+  match self {
+    :present(_) => :present(name)
+    :alike(_, level) => :alike(name, F64(level) / 12.0)
+    :within(_, halves) => :within(name, F64(halves) / 2.0)
+    :includes(_) => :includes(name)
+  }
+}
+
+fn Item.has(self, column: Column) -> Bool {
+  match column {
+    :size => @size is not none
+    :color => @color is not none
+    :grade => @grade is not none
+    :hour => @hour is not none
+    :tags => @tags is not none
+  }
+}
+
+fn Item.without(self, column: Column) -> Item {
+  match column {
+    :size => Item { ..self, size: none }
+    :color => Item { ..self, color: none }
+    :grade => Item { ..self, grade: none }
+    :hour => Item { ..self, hour: none }
+    :tags => Item { ..self, tags: none }
+  }
+}
+
+fn Setup.allows(self, wish: Wish, target: Item) -> Bool {
+  match wish {
+    :present(_) => true
+    :alike(column, _) => @distances(target, target)[Int(column)] is not none
+    :within(column, _) => column is :size | :grade | :hour and target.has(column)
+    :includes(column) => column is :tags and target.has(column)
+  }
+}
+
+// Figures that differ here do so by far more than 1e-9.
+fn reaches(figure: F64, level: Twelfths) -> Bool { figure > F64(level) / 12.0 - 1e-9 }
+
+// Returns none if the candidate lacks the field.
+fn Setup.grants(self, wish: Wish, target: Item, candidate: Item) -> Bool? {
+  if not candidate.has(wish.column()) { return none }
+  distance = @distances(target, candidate)[Int(wish.column())]
+  match wish {
+    :present(_) => true
+    :alike(_, level) => reaches(1.0 - (try distance), level)
+    :within(:size, halves) => 2 * (Int(try target.size) - Int(try candidate.size)).abs() <= halves
+    :within(:grade, halves) => 2.0 * (3.0 * (try distance)).round() <= F64(halves)
+    :within(_, halves) => 2.0 * (12.0 * (try distance)).round() <= F64(halves)
+    :includes(_) => {
+      own = try candidate.tags
+      (try target.tags).all(tag => own.has(tag))
+    }
+  }
+}
+
+// Leaves out what a search would refuse, which has a test of its own.
+fn Setup.allowed(self, request: Request, target: Item, count: Size) -> Request {
+  Request {
+    ..request,
+    wishes: request.wishes.filter(wish => @allows(wish, target)).first_items(3),
+    skip: request.skip.filter(position => position < count).first_items(3),
+  }
+}
+
+fn Setup.search(self, target: Item, candidates: [Item], request: Request) -> SearchResult {
+  @scale().search(
+    target,
+    candidates,
+    request.wishes.map(wish => wish.condition()),
+    request.skip.map(position => Int(position)),
+    request.order,
+    request.floor.map(level => F64(level) / 12.0),
+    request.limit.map(count => Size(count)),
+  )
+}
+
+fn Setup.model_search(self, target: Item, candidates: [Item], request: Request) -> SearchResult {
+  scale = @scale()
+  var result = SearchResult {
+    skipped: 0,
+    incomparable: [],
+    rejected: [],
+    under_floor: 0,
+    beyond_limit: 0,
+    matches: [],
+  }
+
+  var ranked = List<(F64, likeness.Match)>()
+  for position, candidate in candidates {
+    likeness.Comparison { score, coverage, parts } = scale.compare(target, candidate)
+    var failures = List<Failure>()
+    for condition, wish in request.wishes {
+      match @grants(wish, target, candidate) {
+        none => failures.push(Failure { condition, reason: :missing })
+        some(false) => failures.push(Failure { condition, reason: :unmet })
+        some(true) => {}
+      }
+    }
+
+    if request.skip.any(skipped => skipped == position) {
+      result.skipped += 1
+    } else if score is some(value) {
+      least = @score_with_gaps_at(1.0, @distances(target, candidate))
+      figure = if request.order == :cautious { least } else { value }
+      if not failures.is_empty() {
+        result.rejected.push(likeness.Rejected { position, failures })
+      } else if request.floor is some(level) and not reaches(figure, level) {
+        result.under_floor += 1
+      } else {
+        ranked.push((figure, likeness.Match { position, score: value, coverage, parts }))
+      }
+    } else {
+      result.incomparable.push(likeness.Incomparable { position, coverage })
+    }
+  }
+
+  ranked.sort_by(((figure, found)) => (-(figure * 1e12).round(), -found.coverage, found.position))
+  for (_, found) in ranked {
+    if request.limit == result.matches.size {
+      result.beyond_limit += 1
+    } else {
+      result.matches.push(found)
+    }
+  }
+
+  result
+}
+
+test "a search agrees with the model" (
+  setup: Setup,
+  given: Item,
+  others: List<Item>,
+  wanted: Request,
+) {
+  // Records with few gaps, and near copies of the target, are likelier to get through.
+  target =
+    given.filled_from(each(given, Item { size: 0, color: :a, grade: :b, hour: 23, tags: [:a] }))
+  candidates = others + others.map(other => other.filled_from(target))
+  request = setup.allowed(wanted, target, candidates.size)
+  expect setup.search(target, candidates, request)
+    == setup.model_search(target, candidates, request)
+}
+
+test "a search refuses just the conditions that the model does" (
+  setup: Setup,
+  target: Item,
+  wish: Wish,
+) {
+  if setup.allows(wish, target) {
+    expect setup.scale().search(target, [], [wish.condition()]).matches.is_empty()
+  } else {
+    expect setup.scale().search(target, [], [wish.condition()]) fails SearchError(error)
+      and "{error}".contains(wish.column().name)
+  }
+}
+
+fn place_of(position: Size, result: SearchResult) -> Size? {
+  result.matches.find_where(found => found.position == position)
+}
+
+test "in the cautious order, erasing a value never moves a candidate up or gets it in" (
+  setup: Setup,
+  target: Item,
+  others: List<Item>,
+  wanted: Request,
+) {
+  // Each candidate has a twin, so that a last bit would be enough to move it.
+  twins = others.first_items(4).map(other => other.filled_from(target))
+  candidates = twins + twins
+  request = Request { ..setup.allowed(wanted, target, candidates.size), order: :cautious }
+  before = setup.search(target, candidates, request)
+  for position, candidate in candidates {
+    for column in Column.all {
+      var erased = copy candidates
+      erased[position] = candidate.without(column)
+      if place_of(position, setup.search(target, erased, request)) is some(after) {
+        expect place_of(position, before) is some(place) and place <= after
+      }
+    }
+  }
 }
