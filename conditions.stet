@@ -36,6 +36,8 @@ fn Scale.field_position(self, name: Str) -> Size? {
 }
 
 fn Field.check_condition(self, condition: Condition, target: R) fails SearchError | BadValue {
+  claim succeeds == @can_take(condition, target)
+
   match condition {
     :present(_) => return
     :alike(_, level) => {
@@ -52,23 +54,31 @@ fn Field.check_condition(self, condition: Condition, target: R) fails SearchErro
   if @value_in(target, :target) is none { fail SearchError.target_lacks(@name) }
 }
 
-// Returns the conditions that a candidate fails. `named` has the position of each one's field.
+// Returns the conditions that a candidate fails. `named` has the position of each one's field, and
+// `values` are the target's.
 fn Scale.failures(
   self,
   conditions: [Condition],
   named: [Size],
-  target: [Value?],
+  values: [Value?],
   reading: Reading,
+  target: ProofOnly<R>,
+  candidate: ProofOnly<R>,
 ) -> List<Failure> {
-  require named.size == conditions.size, every at in named { at < @fields.size }
-  require target.size == @fields.size
+  require named.size == conditions.size
+  require values.size == @fields.size
   require reading.values.size == @fields.size, reading.terms.size == @fields.size
+  proved require every i, condition in conditions { @field_named(condition) == named[i] }
+  proved require @are_values_of(values, target) and @is_reading_of(reading, target, candidate)
+  claim @are_failures_of(result, conditions, target, candidate)
 
   var failures = List<Failure>()
   for i, condition in conditions {
+    invariant @are_failures_of(failures, conditions[..i], target, candidate)
+
     at = named[i]
     finding = reading.terms[at].finding
-    if @fields[at].shortfall(condition, target[at], reading.values[at], finding) is some(reason) {
+    if @fields[at].shortfall(condition, values[at], reading.values[at], finding) is some(reason) {
       failures.push(Failure { condition: i, reason })
     }
   }
@@ -84,6 +94,16 @@ fn Field.shortfall(
   candidate: Value?,
   finding: Finding,
 ) -> Shortfall? {
+  claim every x: R {
+    every y: R {
+      if @is_value_of(target, x)
+          and @is_value_of(candidate, y)
+          and identical(finding, @term_for(x, y).finding) {
+        result == @shortfall_for(condition, x, y)
+      }
+    }
+  }
+
   value = candidate else return :missing
   is_met = match (condition, @kind, target, value) {
     (:present(_), _, _, _) => true
@@ -102,6 +122,98 @@ fn Field.shortfall(
 
 // This compares whole numbers, since an F64 can't hold every count of steps in a long cycle.
 fn is_at_most(steps: Int, amount: F64) -> Bool {
+  claim if 0 <= steps < 1 << 53 { result == (F64(steps) <= amount) }
+
   whole = amount.floor().to_int() else return amount > 0.0
+  prove F64(whole) == amount.floor()
+  prove if 0 <= steps < 1 << 53 and steps > whole { F64(steps) >= F64(whole) + 1.0 }
   steps <= whole
+}
+
+// The conditions that aren't refused.
+spec fn Field.can_take(self, condition: Condition, target: R) -> Bool {
+  has_value = not @is_missing_in(target) and not @is_bad_in(target)
+  match condition {
+    :present(_) => true
+    :alike(_, level) => has_value and 0.0 <= level <= 1.0 and @kind is not :number(_, :fitted(none))
+    :within(_, amount) => has_value
+      and 0.0 <= amount < F64.infinity()
+      and @kind is :number(_, _) | :grade(_, _) | :cycle(_, _)
+    :includes(_) => has_value and @kind is :set(_)
+  }
+}
+
+// What each condition means, as the README gives it.
+spec fn Field.shortfall_for(self, condition: Condition, target: R, candidate: R) -> Shortfall? {
+  opaque
+
+  if @is_missing_in(candidate) { return :missing }
+  is_met = match condition {
+    :present(_) => true
+    :alike(_, level) => @term_for(target, candidate).finding is :compared(similarity)
+      and ranked_as(similarity) >= ranked_as(level)
+    :within(_, amount) => @is_within_for(target, candidate, amount) else false
+    :includes(_) => @kind is :set(extract)
+      and extract(target) is some(wanted)
+      and extract(candidate) is some(given)
+      and every label in wanted { says_nothing(label) or given.has(label) }
+  }
+
+  if is_met { none } else { :unmet }
+}
+
+spec fn Field.is_within_for(self, x: R, y: R, amount: F64) -> Bool? {
+  match @kind {
+    :number(extract, _) =>
+      spans.is_within(try Finite.of(try extract(x)), try Finite.of(try extract(y)), amount)
+    :grade(extract, grades) => is_at_most(
+      ((try grades.find(try extract(x))) - (try grades.find(try extract(y)))).abs(),
+      amount,
+    )
+    :cycle(extract, period) =>
+      is_at_most(cycle.shorter_way(try extract(x), try extract(y), period), amount)
+    :category(_) | :set(_) => none
+  }
+}
+
+spec fn Scale.field_named(self, condition: Condition) -> Int? {
+  @fields.find_where(field => field.name == condition.field())
+}
+
+spec fn Scale.shortfall_for(self, condition: Condition, target: R, candidate: R) -> Shortfall? {
+  opaque
+
+  at = @field_named(condition) else return :missing
+  @fields[at].shortfall_for(condition, target, candidate)
+}
+
+spec fn Scale.meets_all(self, conditions: [Condition], target: R, candidate: R) -> Bool {
+  every condition in conditions { @shortfall_for(condition, target, candidate) is none }
+}
+
+// The list has just the conditions that the candidate fails, once each and in order.
+spec fn Scale.are_failures_of(
+  self,
+  listed: [Failure],
+  conditions: [Condition],
+  target: R,
+  candidate: R,
+) -> Bool {
+  opaque
+
+  claim if result {
+    listed.is_empty() == @meets_all(conditions, target, candidate)
+  }
+
+  (every failure in listed {
+    failure.condition < conditions.size
+      and @shortfall_for(conditions[failure.condition], target, candidate) == failure.reason
+  })
+    and (every j, later in listed {
+      every i in 0..j { listed[i].condition < later.condition }
+    })
+    and every i, condition in conditions {
+      @shortfall_for(condition, target, candidate) is none
+        or any failure in listed { failure.condition == i }
+    }
 }

@@ -100,7 +100,7 @@ fn Scale.sift(self, target: R, candidates: [R], query: Query) -> SearchResult fa
       continue
     }
 
-    @read(edit reading, values, candidate, :candidate(position))
+    @read(edit reading, values, candidate, :candidate(position), proof_only(target))
     tally = Tally.of(reading.terms)
     coverage = tally.coverage()
     score = tally.score(@min_coverage) else {
@@ -108,7 +108,8 @@ fn Scale.sift(self, target: R, candidates: [R], query: Query) -> SearchResult fa
       continue
     }
 
-    failures = @failures(query.conditions, named, values, reading)
+    failures =
+      @failures(query.conditions, named, values, reading, proof_only(target), proof_only(candidate))
     if not failures.is_empty() {
       rejected.push(Rejected { position, failures })
       continue
@@ -148,15 +149,38 @@ fn Scale.sift(self, target: R, candidates: [R], query: Query) -> SearchResult fa
 // conditions need both. A search fills the same one for every candidate, to save allocating.
 type Reading { values: List<Value?> = [], terms: List<Term> = [] }
 
-fn Scale.read(self, edit reading: Reading, target: [Value?], candidate: R, origin: Origin) {
-  require target.size == @fields.size, reading.values.size == @fields.size
+// `values` are the target's.
+fn Scale.read(
+  self,
+  edit reading: Reading,
+  values: [Value?],
+  candidate: R,
+  origin: Origin,
+  target: ProofOnly<R>,
+) {
+  require values.size == @fields.size, reading.values.size == @fields.size
+  proved require @are_values_of(values, target)
+  claim fails == @has_bad_value(candidate)
   claim if succeeds {
     reading.values.size == @fields.size and reading.terms.size == @fields.size
   }
 
+  claim if succeeds { @is_reading_of(reading, target, candidate) }
+
   reading.terms.clear()
   for at, field in @fields {
+    invariant reading.terms.size == at and reading.values.size == @fields.size
+    invariant every done in 0..at {
+      @fields[done].is_value_of(reading.values[done], candidate)
+        and identical(reading.terms[done], @fields[done].term_for(target, candidate))
+    }
+
     reading.values[at] = field.value_in(candidate, origin)
-    reading.terms.push(field.term(target[at], reading.values[at]))
+    reading.terms.push(field.term(values[at], reading.values[at]))
   }
+}
+
+spec fn Scale.is_reading_of(self, reading: Reading, target: R, candidate: R) -> Bool {
+  @are_values_of(reading.values, candidate)
+    and identical(reading.terms, @terms_for(target, candidate))
 }

@@ -104,6 +104,10 @@ fn is_same(a: F64, b: F64) -> Bool { (a - b).abs() <= rounding * max(a.abs(), b.
 
 // Says whether two numbers are at most an amount apart, or over it only by rounding.
 internal fn is_within(a: Finite, b: Finite, amount: F64) -> Bool {
+  claim if (a - b).is_finite() {
+    result == ((a - b).abs() - amount <= 8.0 * F64.epsilon() * max(a.abs(), b.abs()))
+  }
+
   // Halving keeps the widest gaps from overflowing.
   excess = if (a - b).is_finite() {
     (a - b).abs() - amount
