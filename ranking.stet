@@ -93,40 +93,68 @@ pub fn Scale.rank(self, target: R, candidates: [R], limit: Size? = none) -> Rank
   Ranking { matches, incomparable }
 }
 
-// Reading the best again costs less than keeping the parts of every candidate.
-fn Scale.matches_for(
+// Makes matches of the best standings, as many as the limit allows. `values` are the target's.
+fn Scale.best_matches(
   self,
-  standings: [Standing],
+  take standings: List<Standing>,
   values: [Value?],
   candidates: [R],
+  query: Query,
   target: ProofOnly<R>,
-  order: ProofOnly<Order>,
 ) -> List<Match> fails BadValue {
   require values.size == @fields.size
+  spec fates = @fates_of(target, candidates, query)
+  spec order = query.order
   proved require @are_values_of(values, target)
+  proved require are_at(standings, positions_with(:ranked, fates))
   proved require every standing in standings {
-    standing.position < candidates.size
-      and not @has_bad_value(candidates[standing.position])
-      and @is_place_of(standing.place(), target, candidates[standing.position], order)
+    @describes_standing(standing, target, candidates, order)
   }
 
   claim succeeds
+  claim if succeeds { result.size <= old standings.size }
+  claim if succeeds { @are_best_of(result, target, candidates, query) }
 
+  spec ranked = standings
+  prove every at, standing in ranked { standing.position == positions_with(:ranked, fates)[at] }
+  prove every standing in ranked { fates[standing.position] == :ranked }
+  prove every position, fate in fates {
+    fate != :ranked or any standing in ranked { standing.position == position }
+  }
+
+  keep_best(edit standings, query.limit else standings.size)
+
+  // What keep_best says of the standings that it dropped is true of their candidates.
+  prove every standing in ranked {
+    (any kept in standings { kept.position == standing.position }) or every kept in standings {
+      comes_before(
+        kept.place(),
+        @place_for(standing.position, target, candidates[standing.position], order),
+      )
+    }
+  }
+
+  prove every position, candidate in candidates {
+    if fates[position] == :ranked {
+      (any kept in standings { kept.position == position }) or every kept in standings {
+        comes_before(kept.place(), @place_for(position, target, candidate, order))
+      }
+    }
+  }
+
+  prove every kept in standings {
+    @describes_standing(kept, target, candidates, order) and fates[kept.position] == :ranked
+  }
+
+  // Reading the best again costs less than keeping the parts of every candidate.
   var matches = List<Match>()
   for at, standing in standings {
     invariant matches.size == at  // Every standing that was kept becomes a match.
-    invariant every found in matches { 0.0 <= found.score <= 1.0 }
     invariant every done, found in matches {
       identical(found.place(order), standings[done].place())
     }
 
-    invariant every found in matches {
-      @are_parts_for(found.parts, target, candidates[found.position])
-        and follows_from_parts(
-          Comparison { score: found.score, coverage: found.coverage, parts: found.parts },
-          @min_coverage,
-        )
-    }
+    invariant every found in matches { @describes_match(found, target, candidates) }
 
     position = standing.position
     Comparison { score: known, coverage, parts } =
@@ -170,6 +198,7 @@ fn is_better(a: Standing, b: Standing) -> Bool {
 // Figures are rounded before they're compared, so that a last bit decides nothing.
 fn rounded(figure: F64) -> F64 {
   claim identical(result, ranked_as(figure))
+  claim if 0.0 <= figure <= 1.0 { not result.is_nan() }
 
   figure.round_to(12)
 }
@@ -209,6 +238,61 @@ spec fn Scale.is_place_of(self, place: Place, target: R, candidate: R, order: Or
     and identical(place, @place_for(place.position, target, candidate, order))
 }
 
+spec fn Scale.describes_standing(
+  self,
+  standing: Standing,
+  target: R,
+  candidates: [R],
+  order: Order,
+) -> Bool {
+  standing.position < candidates.size
+    and not @has_bad_value(candidates[standing.position])
+    and @is_place_of(standing.place(), target, candidates[standing.position], order)
+}
+
+// The match has its own candidate's score, coverage and parts.
+spec fn Scale.describes_match(self, found: Match, target: R, candidates: [R]) -> Bool {
+  found.position < candidates.size
+    and 0.0 <= found.score <= 1.0
+    and @is_place_of(found.place(:by_score), target, candidates[found.position], :by_score)
+    and @are_parts_for(found.parts, target, candidates[found.position])
+    and follows_from_parts(
+      Comparison { score: found.score, coverage: found.coverage, parts: found.parts },
+      @min_coverage,
+    )
+}
+
+// Of the candidates that get through, the matches are as many as the limit allows, in order and
+// once each, and whoever is left out comes after them all.
+spec fn Scale.are_best_of(
+  self,
+  matches: [Match],
+  target: R,
+  candidates: [R],
+  query: Query,
+) -> Bool {
+  fates = @fates_of(target, candidates, query)
+  count = positions_with(:ranked, fates).size
+  order = query.order
+  matches.size == (if query.limit is some(limit) { min(limit, count) } else { count })
+    and (every found in matches {
+      @describes_match(found, target, candidates) and fates[found.position] == :ranked
+    })
+    and (every j, later in matches {
+      every i in 0..j {
+        comes_before(matches[i].place(order), later.place(order))
+          and matches[i].position != later.position
+      }
+    })
+    and every position, candidate in candidates {
+      fates[position] != :ranked
+        or (any found in matches { found.position == position })
+        or every found in matches {
+          comes_before(found.place(order), @place_for(position, target, candidate, order))
+        }
+    }
+}
+
 spec fn ranked_as(score: F64) -> F64 {
   opaque
 
@@ -227,6 +311,11 @@ spec fn comes_before(a: Place, b: Place) -> Bool {
   if a.figure != b.figure { return a.figure > b.figure }
   if a.coverage != b.coverage { return a.coverage > b.coverage }
   a.position < b.position
+}
+
+spec fn are_at(standings: [Standing], positions: [Int]) -> Bool {
+  standings.size == positions.size
+    and every at, standing in standings { standing.position == positions[at] }
 }
 
 spec fn is_by_position(standings: [Standing]) -> Bool {
