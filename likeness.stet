@@ -6,7 +6,7 @@ pub module
 
 must only panic explicitly
 
-part conditions, fields, ranking, search
+part conditions, erasing, fields, ranking, search
 
 import ./cycle
 import ./labels { Labels, is_blank, says_nothing }

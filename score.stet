@@ -148,6 +148,66 @@ pub spec fn share_of(term: Term, terms: [Term]) -> F64 {
   F64(term.weight) * similarity / float_of(compared_weight_of(terms))
 }
 
+// The fields are the same, but some that were compared in `full` may not be in `thin`.
+pub spec fn is_thinned(thin: [Term], full: [Term]) -> Bool {
+  thin.size == full.size and every at, term in thin {
+    term.weight == full[at].weight
+      and (term.finding is not :compared(_) or identical(term.finding, full[at].finding))
+  }
+}
+
+// This holds to the last bit, since each rounding keeps the order of what it's given.
+pub proof fn gaps_lower_the_least(thin: [Term], full: [Term]) {
+  require is_thinned(thin, full), compared_weight_of(thin) > 0
+  require total_weight_of(full) <= Int.max_value()
+  claim compared_weight_of(thin) <= compared_weight_of(full)
+  claim coverage_of(thin) <= coverage_of(full)
+  claim 0.0 <= least_of(thin) <= least_of(full) <= 1.0
+
+  gaps_lower_the_sums(thin, full)
+  thin_weight = float_of(compared_weight_of(thin))
+  full_weight = float_of(compared_weight_of(full))
+  total = float_of(total_weight_of(full))
+  prove 1.0 <= thin_weight <= full_weight <= total <= 1e19
+  thin_sum = min(agreement_of(thin), thin_weight)
+  full_sum = min(agreement_of(full), full_weight)
+  prove 0.0 <= thin_sum <= full_sum <= total
+  dividing_keeps_order(thin_sum, full_sum, total)
+}
+
+proof fn gaps_lower_the_sums(thin: [Term], full: [Term]) {
+  require is_thinned(thin, full)
+  claim total_weight_of(thin) == total_weight_of(full)
+  claim compared_weight_of(thin) <= compared_weight_of(full) <= total_weight_of(full)
+  claim 0.0 <= agreement_of(thin) <= agreement_of(full)
+
+  if thin.size == 0 { return }
+  last = thin.size - 1
+  gaps_lower_the_sums(thin[..last], full[..last])
+  prove 0.0 <= thin[last].agreement() <= full[last].agreement()
+  prove identical(agreement_of(thin), agreement_of(thin[..last]) + thin[last].agreement())
+  prove identical(agreement_of(full), agreement_of(full[..last]) + full[last].agreement())
+  adding_keeps_order(
+    agreement_of(thin[..last]),
+    agreement_of(full[..last]),
+    thin[last].agreement(),
+    full[last].agreement(),
+  )
+}
+
+proof fn adding_keeps_order(a: F64, b: F64, x: F64, y: F64) {
+  require 0.0 <= a <= b, 0.0 <= x <= y
+  claim 0.0 <= a + x <= b + y
+
+  prove a + x <= b + x
+  prove b + x <= b + y
+}
+
+proof fn dividing_keeps_order(a: F64, b: F64, total: F64) {
+  require 0.0 <= a <= b <= total, 1.0 <= total <= 1e19
+  claim 0.0 <= a / total <= b / total <= 1.0
+}
+
 // A claim's sums have no limit, but only one that fits in an Int can be converted.
 pub spec fn float_of(count: Int) -> F64 {
   if Int.min_value() <= count <= Int.max_value() { F64(count) } else { F64.nan() }
