@@ -74,6 +74,7 @@ fn Scale.failures(
 
   var failures = List<Failure>()
   for i, condition in conditions {
+    // The list is right for the conditions so far.
     invariant @are_failures_of(failures, conditions[..i], target, candidate)
 
     at = named[i]

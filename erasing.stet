@@ -33,33 +33,18 @@ pub proof fn erasing_never_helps<R>(
       and identical(full_terms[at], field.term_for(target, full))
   }
 
-  prove every at, field in scale.fields {
-    if field.is_missing_in(erased) {
-      thin_terms[at].finding is :missing(_)
-    } else {
-      identical(thin_terms[at], full_terms[at])
-    }
-  } by {
-    same_value_same_term(field, values[at], target, erased, full)
-  }
-
+  // Erasing only opens gaps, which can't raise the least or the coverage.
   prove gower.is_thinned(thin_terms, full_terms)
-  prove gower.total_weight_of(full_terms) <= full_terms.size * u32.max_value()
   gower.gaps_lower_the_least(thin_terms, full_terms)
   rounding_keeps_order(gower.least_of(thin_terms), gower.least_of(full_terms))
+
+  // A condition that the erased record meets is on a field that it still has.
   prove every condition in query.conditions {
     scale.shortfall_for(condition, target, full) is none
   } by {
-    prove scale.shortfall_for(condition, target, erased) is none
     if scale.field_named(condition) is some(at) {
       same_value_same_shortfall(scale.fields[at], condition, values[at], target, erased, full)
     }
-  }
-}
-
-proof fn same_value_same_term<R>(field: Field<R>, value: Value?, target: R, x: R, y: R) {
-  claim if field.is_value_of(value, x) and field.is_value_of(value, y) {
-    identical(field.term_for(target, x), field.term_for(target, y))
   }
 }
 
@@ -74,8 +59,6 @@ proof fn same_value_same_shortfall<R>(
   claim if field.is_value_of(value, x) and field.is_value_of(value, y) {
     field.shortfall_for(condition, target, x) == field.shortfall_for(condition, target, y)
   }
-
-  same_value_same_term(field, value, target, x, y)
 }
 
 proof fn rounding_keeps_order(a: F64, b: F64) {

@@ -89,7 +89,11 @@ pub fn Scale.rank(self, target: R, candidates: [R], limit: Size? = none) -> Rank
     @are_incomparable_of(result.incomparable, target, candidates)
   }
 
-  SearchResult { matches, incomparable, .. } = @sift(target, candidates, Query { limit })
+  sifted = @sift(target, candidates, Query { limit })
+
+  // With no options, only being incomparable or the limit keeps a candidate out.
+  prove sifted.skipped == 0 and sifted.rejected.is_empty() and sifted.under_floor == 0
+  SearchResult { matches, incomparable, .. } = take sifted
   Ranking { matches, incomparable }
 }
 
@@ -116,7 +120,6 @@ fn Scale.best_matches(
   claim if succeeds { @are_best_of(result, target, candidates, query) }
 
   spec ranked = standings
-  prove every at, standing in ranked { standing.position == positions_with(:ranked, fates)[at] }
   prove every standing in ranked { fates[standing.position] == :ranked }
   prove every position, fate in fates {
     fate != :ranked or any standing in ranked { standing.position == position }

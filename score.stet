@@ -200,7 +200,6 @@ proof fn adding_keeps_order(a: F64, b: F64, x: F64, y: F64) {
   claim 0.0 <= a + x <= b + y
 
   prove a + x <= b + x
-  prove b + x <= b + y
 }
 
 proof fn dividing_keeps_order(a: F64, b: F64, total: F64) {

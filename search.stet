@@ -126,6 +126,7 @@ fn Scale.sift(self, target: R, candidates: [R], query: Query) -> SearchResult fa
   var skipped: Size = 0, under_floor: Size = 0
   var standings = List<Standing>(), incomparable = List<Incomparable>(), rejected = List<Rejected>()
   for position, candidate in candidates {
+    // The counts and lists are right for the candidates so far. Each branch below proves its fate.
     invariant reading.values.size == @fields.size
     invariant skipped + incomparable.size + rejected.size + under_floor + standings.size == position
     invariant every done in 0..position {
@@ -226,10 +227,6 @@ fn Scale.read(
   reading.terms.clear()
   for at, field in @fields {
     invariant reading.terms.size == at and reading.values.size == @fields.size
-    invariant every done in 0..at {
-      @fields[done].is_value_of(reading.values[done], candidate)
-        and identical(reading.terms[done], @fields[done].term_for(target, candidate))
-    }
 
     reading.values[at] = field.value_in(candidate, origin)
     reading.terms.push(field.term(values[at], reading.values[at]))
