@@ -53,6 +53,8 @@ demo/main.stet is a longer program, with a field of every kind.
 | `fit(fields, reference, min_coverage = 0.5)` | Measures the numeric fields over the reference records, and returns a `Scale`. |
 | `scale.compare(target, other)` | Returns the score (none if incomparable), the coverage and a part for each field. |
 | `scale.rank(target, candidates, limit = none)` | Returns the matches, best first, and all the incomparable candidates. |
+| `scale.search(target, candidates, …)` | Ranks with conditions, positions to skip, an order and a floor. See [Searching](#searching). |
+| `found.bounds()`, `comparison.bounds()` | Returns the `least` and the `most` that the pair could score (none if incomparable). |
 | `scale.span(name)` | Returns a numeric field's span, whether it was stated or fitted. |
 
 `fit` fails with a `SetupError` if the declarations make no sense. A NaN, an infinity or an unknown
@@ -77,8 +79,10 @@ Each field that both records have gets a similarity from 0 to 1.
 - **A blank text** is empty, or has nothing but spaces, tabs, carriage returns and line feeds. Any
   other text is compared exactly as given, with nothing trimmed.
 - **The coverage** is the share of the total weight that was compared. If it's 0 or under
-  `min_coverage`, the pair is incomparable. `score * coverage` is what the score would be if every
-  gap hid a complete disagreement.
+  `min_coverage`, the pair is incomparable.
+- **The least and the most** are what the pair would score if every field that wasn't compared had a
+  similarity of 0, or of 1. However its gaps are filled in, its score on the same scale stays between
+  them, up to rounding.
 - **A ranking** goes by the score rounded to twelve decimal places, then by coverage, and then by
   position. The scores and contributions that it reports aren't rounded, so a match can be ahead of
   one that scores up to about 1e-12 more. Two nearly equal scores may still round apart, if they lie
@@ -107,7 +111,73 @@ almost nothing. A change of units can move noise across that line, and so change
 state the span, or round computed numbers to the precision that they really have.
 
 Ranking reads every candidate. bench/main.stet picks the best 10 of a million five-field records in
-about 0.3 s.
+about 0.4 s, and a search of them with three conditions takes up to a quarter longer.
+
+## Searching
+A search is a ranking that can leave candidates out, and says why. This goes at the end of the first
+example's `main`, and looks for sales like the last one, other than itself:
+```stet
+conditions: List<likeness.Condition> = [:within("area", 60.0), :within("month", 3.0)]
+result = scale.search(sales[3], sales, conditions, skip: [3], order: :cautious, floor: 0.25)
+for found in result.matches {
+  likeness.Bounds { least, most } = found.bounds()
+  Console.print("sale {found.position}: from {least.to_fixed(2)} to {most.to_fixed(2)}")
+}
+
+for rejected in result.rejected {
+  for failure in rejected.failures {
+    field = conditions[failure.condition].field()
+    Console.print("sale {rejected.position}: {field} {failure.reason.name}")
+  }
+}
+```
+```text
+sale 1: from 0.40 to 0.60
+sale 0: area unmet
+```
+
+| Option | Default | What it does |
+|-|-|-|
+| `conditions` | `[]` | A candidate has to meet them all. |
+| `skip` | `[]` | The candidates at these positions aren't read. |
+| `order` | `:by_score` | `:cautious` ranks by the least. Ties go by coverage and then position in both. |
+| `floor` | `none` | Drops the candidates whose figure in that order is under it. It's from 0 to 1. |
+| `limit` | `none` | Keeps only that many matches. |
+
+| Condition | Suits | The candidate has a value, and |
+|-|-|-|
+| `:present(field)` | any kind | nothing more is asked |
+| `:alike(field, level)` | any kind | the similarity is at least the level, which is from 0 to 1 |
+| `:within(field, amount)` | a number, a grade or a cycle | it's at most that far from the target's, in the field's units or in steps, the shorter way around a cycle |
+| `:includes(field)` | a set | it has every label that the target has |
+
+A field may have several conditions. They apply at weight 0 too, and change no score. Similarities,
+levels, figures and the floor are rounded to twelve places before they're compared. Within needs no
+span, and lets a number go over by rounding, which is 1.8e-15 of the larger value's size.
+
+The result puts each candidate in the first of these that fits. Positions are those of the given list.
+1. `skipped`, a count, in which a repeated position counts once.
+2. `incomparable`, listed as in a ranking.
+3. `rejected`, listed by position. Each has its `failures`, in the order given. A failure has the
+   `condition`'s position in your list, and a `reason` of `:missing` or `:unmet`.
+4. `under_floor`, a count.
+5. `beyond_limit`, a count.
+6. `matches`, as in a ranking. They report the score in either order.
+
+Even with no candidates, a search fails with a `SearchError` for:
+- an unknown field, or a condition that doesn't suit its kind;
+- a level or a floor that isn't from 0 to 1, or an amount that's negative or not finite;
+- a position to skip that isn't in the list;
+- any condition but present on a field that the target lacks, or alike on a number that has no span.
+
+A `BadValue` fails the whole search, unless its candidate is skipped.
+
+**Choose the cautious order when the candidates have gaps and you'll act on the best few.** A score
+leaves gaps out, so they can flatter a record: one that agrees on the half that's known scores 1, and
+beats a full record that's nearly the same. The cautious order counts a gap as a complete
+disagreement, so erasing a value never moves a candidate up or gets it in. The price is that a thin
+record that really is alike sinks. So keep the order by score when you'd rather see those and look up
+what they lack. With no gaps, the two orders are the same.
 
 ## Stating a span
 A number's span is fitted to the reference, unless you state it in the field's own units:
@@ -139,12 +209,22 @@ have to stay the same as the reference changes.
   twice. The matches are in the order given above, there are as many as the limit allows, and nobody
   who's left out comes before one that's shown. No match is ahead of one that scores over 1.001e-12
   more.
+- **Bounds.** A match or a comparison with a score has them, an incomparable pair doesn't, and they're
+  the weighted mean of its parts with every gap at 0, or at 1.
+- **Searches.** Each count and list has just the candidates that belong in it, and together they add
+  up to all of them. Each rejected candidate has just the conditions that it failed, in order and with
+  the right reason. Every match meets every condition and reaches the floor, and has its own
+  candidate's score, coverage and parts. The matches are in the chosen order, there are as many as the
+  limit allows, and nobody who's beyond the limit comes before one of them.
+- **Erasing values** from a candidate never gets it past the conditions, the minimum coverage or the
+  floor of a cautious search, and never puts it earlier in that order.
 - **Cyclic values.** In the similarity that `compare` reports, the last value is as near to the first
   as the second is, and whole turns change nothing.
 - **Stated spans.** Whatever the reference is, the scale reports the span that was stated, and the
   similarity that `compare` reports is the table's formula on that span.
 - **Refusals.** `compare` and `rank` fail exactly when a record has a number that isn't finite or an
-  unknown grade.
+  unknown grade. `search` fails exactly when the target or a candidate that isn't skipped has one, or
+  for a reason that's listed under Searching.
 - **Fitting** keeps the fields and the minimum coverage as they were given, apart from the spans that
   weren't stated. It succeeds exactly when the minimum is from 0 to 1, some field has weight, the
   names differ, each stated span has finite ends with the low below the high, each grade field has
@@ -153,19 +233,27 @@ have to stay the same as the reference changes.
 The proofs stop here:
 - They take a fitted span as given. A number's formula leaves out a span whose ends are more than the
   largest F64 apart, and a fitted one whose ends are the same up to rounding.
+- Within's formula leaves out numbers that are more than the largest F64 apart, and counts of 2^53
+  steps or more.
 - Formulas are proved as they're worked out in floating point, with no bound on the rounding.
 - They're checked with Int as the record type, and with the demo's and the benchmark's records.
   Those on stated spans have a scale of one field, whose record is just its number.
-- They say nothing of a call that panics. Two assumptions are checked at run time: that there are
-  under 2^31 fields, and that a field only compares values that it read itself.
+- They say nothing of a call that panics. Three assumptions are checked at run time: that there are
+  under 2^31 fields, that a field only compares values that it read itself, and that a condition that
+  wasn't refused can be applied.
 
 ## What's only tested
 Most of these are tested on generated records, some against the plain model in tests/model.tests.
 - How a span is fitted, and so the limit on outliers. Also the two kinds of span named above, and
-  which differences count as rounding.
+  which differences count as rounding in fitting.
+- That a score stays between its bounds however the gaps are filled in.
+- That a search with no options gives the ranking, and that a skipped candidate isn't read. Also the
+  two cases of within named above.
+- That erasing never moves a candidate up the list of matches itself, or inside a limit. The proof
+  is about the order that the list is in.
 - That units don't matter, with a stated span or, apart from noisy numbers, a fitted one.
 - That the contributions add up to the score, up to rounding, and that a score is the same either
   way round.
 - That `Field.number` and the others declare what they're asked to, and their defaults.
 - What each failure holds and says.
-- That a target with many labels doesn't slow the ranking of small candidates.
+- That a target with many labels doesn't slow the ranking or the search of small candidates.
