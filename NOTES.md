@@ -5,7 +5,8 @@ None.
 
 ## Rules that must always hold
 1. A missing value never counts as agreement, and nor does a blank cell: a text of nothing but
-   spaces, tabs, carriage returns and line feeds.
+   spaces, tabs, carriage returns and line feeds. On a loose field, nor does a text that has only
+   those and ASCII punctuation, such as "-" or "?", since it reads as empty.
 2. A pair with too little in common is reported as incomparable, and never gets a score, bounds
    or a rank.
 3. Changing a numeric field's units doesn't change a score beyond rounding. Where its span is
@@ -25,6 +26,8 @@ None.
    most, up to rounding.
 10. In the cautious order, on the same scale, erasing one of a candidate's values never moves it up
     or gets it in.
+11. On a loose field, changing the case of a text's letters A to Z, or putting spaces or ASCII
+    punctuation between its letters, changes no result.
 
 ## Other rules
 - Too little in common is less than half of the total weight, unless the caller chooses another share.
@@ -36,7 +39,8 @@ None.
   comes before a fuller one.
 - A field of weight 0 is shown in results, but counts toward neither the score nor the coverage.
 - An incomparable pair shows each field's similarity, but all its contributions are 0.
-- A set ignores order, repeats, and blank labels that are beside real ones.
+- A set ignores order, repeats, and blank labels that are beside real ones. In a loose set, a label
+  that reads as empty is blank, so a list of just "-" is missing, and not known to be empty.
 - A caller can state a number's span, but not its precision.
 - Where a span is fitted to a reference that never varies, numbers that differ only by rounding, such
   as 0.3 and 0.1 + 0.2, match.
