@@ -34,8 +34,23 @@ pub fn Field.number(
 
 // A label that's either the same or different, such as a color. A blank text is missing, which is
 // one of nothing but spaces, tabs, carriage returns and line feeds. No other text is trimmed.
-pub fn Field.category(take name: Text, take extract: fn(R) -> Text?, weight: u32 = 1) -> Field<R> {
-  Field { name, weight, kind: :category(extract) }
+//
+// A loose field reads A to Z as a to z, and drops those four characters and ASCII punctuation
+// wherever they stand. So "Semi-detached" is "semi detached", but "C++" is also "C#", and a text
+// with nothing left, such as "-", is missing.
+pub fn Field.category(
+  take name: Text,
+  take extract: fn(R) -> Text?,
+  weight: u32 = 1,
+  loose: Bool = false,
+) -> Field<R> {
+  Field { name, weight, kind: :category(if loose { loose_label(_, extract) } else { extract }) }
+}
+
+// A text is loosened as it's extracted, so nothing else ever sees how it was typed. That includes
+// the test for a blank, which is what keeps "-" from agreeing with "?".
+fn loose_label<R>(record: R, extract: fn(R) -> Text?) -> Text? {
+  spelling.loosen(try extract(record))
 }
 
 // One of a list of grades that are in order, such as poor, fair and good. They're evenly spaced,
