@@ -81,8 +81,22 @@ pub fn Field.cycle(
 // have, ignoring order, repeats and blank texts. An empty list says that the record is known to
 // have no labels, so two of those agree. Return none if they aren't known. A list that has only
 // blank texts, as splitting a blank cell gives, is missing too.
-pub fn Field.set(take name: Text, take extract: fn(R) -> List<Text>?, weight: u32 = 1) -> Field<R> {
-  Field { name, weight, kind: :set(extract) }
+//
+// A loose set reads each label as a loose category does. Labels that read the same are one label,
+// and one with nothing left is blank.
+pub fn Field.set(
+  take name: Text,
+  take extract: fn(R) -> List<Text>?,
+  weight: u32 = 1,
+  loose: Bool = false,
+) -> Field<R> {
+  Field { name, weight, kind: :set(if loose { loose_labels(_, extract) } else { extract }) }
+}
+
+fn loose_labels<R>(record: R, extract: fn(R) -> List<Text>?) -> List<Text>? {
+  var given = try extract(record)
+  for edit label in given { label = spelling.loosen(label) }
+  given
 }
 
 fn Field.check(self) fails SetupError {

@@ -1,5 +1,5 @@
 // Loose fields, through what a caller can use.
-import likeness { BadValue, Field, Scale }
+import likeness { BadValue, Condition, Failure, Field, Rejected, Scale, SearchError }
 
 fn as_label(label: Text) -> Text? { label }
 
@@ -64,7 +64,76 @@ test "beside a loose field, other categories, grades and field names stay exact"
     reason: :unknown_grade("Good"),
   }
 
-  expect scale.search(target, [], [:present("Style")]) fails likeness.SearchError.unknown_field(
-    "Style"
+  expect scale.search(target, [], [:present("Style")]) fails SearchError.unknown_field("Style")
+}
+
+fn as_labels(labels: List<Text>) -> List<Text>? { labels }
+
+fn set(loose: Bool = true) -> Scale<List<Text>> {
+  likeness.fit([Field.set("features", as_labels, loose: loose)], [])
+}
+
+test "in a loose set, labels that read the same are one label" {
+  a: List<Text> = ["En-suite", "garden"]
+  b: List<Text> = ["en suite", "ENSUITE", "Loft"]
+  (loose, score) = each((true, 1.0 / 3.0), (false, 0.0))
+  expect set(loose).compare(a, b).score == score and set(loose).compare(b, a).score == score
+}
+
+test "a label that reads as empty is blank, so a set of only those is missing and not empty" {
+  expect set().compare(["-", "loft"], ["?", "garden"]).score == 0.0
+  expect set().compare(["-", "loft"], ["Loft"]).score == 1.0
+  expect set().compare(["-"], ["-", " ", "?"]).parts[0].finding == :missing(:both)
+  expect set().compare([], ["-"]).parts[0].finding == :missing(:other)
+  expect set().compare([], []).score == 1.0
+}
+
+data House { style: Text?, features: List<Text> }
+
+fn style(house: House) -> Text? { house.style }
+fn features(house: House) -> List<Text>? { house.features }
+
+fn house_scale() -> Scale<House> {
+  fields = [
+    Field.category("style", style, loose: true),
+    Field.set("features", features, loose: true),
+  ]
+
+  likeness.fit(fields, [])
+}
+
+const wanted = House { style: "End terrace", features: ["En-suite"] }
+const conditions: List<Condition> = [:alike("style", 1.0), :includes("features")]
+
+test "a search and its conditions go by the loose reading" {
+  houses = [
+    House { style: "END-TERRACE", features: ["garden", "ensuite"] },
+    House { style: "end terrace", features: ["garden"] },
+    House { style: "Mid terrace", features: ["EN SUITE"] },
+    House { style: none, features: ["en suite"] },
+    House { style: "endterrace", features: ["en.suite"] },
+  ]
+
+  result = house_scale().search(wanted, houses, conditions)
+  expect result.matches.map(found => (found.position, found.score)) == [(4, 1.0), (0, 0.75)]
+  expect result.rejected == [
+    Rejected { position: 1, failures: [Failure { condition: 1, reason: :unmet }] },
+    Rejected { position: 2, failures: [Failure { condition: 0, reason: :unmet }] },
+    Rejected { position: 3, failures: [Failure { condition: 0, reason: :missing }] },
+  ]
+}
+
+test "to a condition, what reads as empty is missing too" {
+  (name, lacking) = each(
+    ("style", House { ..wanted, style: "-" }),
+    ("features", House { ..wanted, features: ["?"] }),
   )
+
+  expect house_scale().search(wanted, [lacking], [:present(name)]).rejected
+    == [Rejected { position: 0, failures: [Failure { condition: 0, reason: :missing }] }]
+  expect house_scale().search(lacking, [], conditions) fails SearchError.target_lacks(name)
+
+  // The target's stray label isn't one that a candidate has to have.
+  padded = House { ..wanted, features: ["En-suite", "-"] }
+  expect house_scale().search(padded, [wanted], conditions).matches.size == 1
 }
