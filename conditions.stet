@@ -45,10 +45,13 @@ fn Field.check_condition(self, condition: Condition, target: R) fails SearchErro
       if @kind is :number(_, ruler) and ruler.span() is none { fail SearchError.no_span(@name) }
     }
     :within(_, amount) => {
-      if @kind is :category(_) | :set(_) { fail SearchError.no_distance(@name) }
+      if @kind is :category(_) | :loose_category(_) | :set(_) | :loose_set(_) {
+        fail SearchError.no_distance(@name)
+      }
+
       if not (amount.is_finite() and amount >= 0.0) { fail SearchError.bad_amount(@name) }
     }
-    :includes(_) => if @kind is not :set(_) { fail SearchError.not_a_set(@name) }
+    :includes(_) => if @kind is not (:set(_) | :loose_set(_)) { fail SearchError.not_a_set(@name) }
   }
 
   if @value_in(target, :target) is none { fail SearchError.target_lacks(@name) }
@@ -140,7 +143,7 @@ spec fn Field.can_take(self, condition: Condition, target: R) -> Bool {
     :within(_, amount) => has_value
       and 0.0 <= amount < F64.infinity()
       and @kind is :number(_, _) | :grade(_, _) | :cycle(_, _)
-    :includes(_) => has_value and @kind is :set(_)
+    :includes(_) => has_value and @kind is :set(_) | :loose_set(_)
   }
 }
 
@@ -154,13 +157,20 @@ spec fn Field.shortfall_for(self, condition: Condition, target: R, candidate: R)
     :alike(_, level) => @term_for(target, candidate).finding is :compared(similarity)
       and ranked_as(similarity) >= ranked_as(level)
     :within(_, amount) => @is_within_for(target, candidate, amount) else false
-    :includes(_) => @kind is :set(extract)
-      and extract(target) is some(wanted)
-      and extract(candidate) is some(given)
+    :includes(_) => @labels_in(target) is some(wanted)
+      and @labels_in(candidate) is some(given)
       and every label in wanted { says_nothing(label) or given.has(label) }
   }
 
   if is_met { none } else { :unmet }
+}
+
+spec fn Field.labels_in(self, record: R) -> [Text]? {
+  match @kind {
+    :set(extract) => try extract(record)
+    :loose_set(extract) => readings_of(try extract(record))
+    else => none
+  }
 }
 
 spec fn Field.is_within_for(self, x: R, y: R, amount: F64) -> Bool? {
@@ -173,7 +183,7 @@ spec fn Field.is_within_for(self, x: R, y: R, amount: F64) -> Bool? {
     )
     :cycle(extract, period) =>
       is_at_most(cycle.shorter_way(try extract(x), try extract(y), period), amount)
-    :category(_) | :set(_) => none
+    :category(_) | :loose_category(_) | :set(_) | :loose_set(_) => none
   }
 }
 

@@ -7,12 +7,15 @@ part of likeness
 // and a field of weight 0 is shown in results but doesn't count.
 pub type Field<R> { pub readonly name: Text, pub readonly weight: u32, kind: Kind<R> }
 
+// The loose kinds are cases of their own, since testing a flag would slow the exact ones.
 type Kind<R> =
   | number(fn(R) -> F64?, Ruler)
   | category(fn(R) -> Text?)
+  | loose_category(fn(R) -> Text?)
   | grade(fn(R) -> Text?, List<Text>)
   | cycle(fn(R) -> Int?, Period)
   | set(fn(R) -> List<Text>?)
+  | loose_set(fn(R) -> List<Text>?)
 
 // A value that was read from a record.
 type Value = number(Finite) | category(Text) | grade(Size) | cycle(Int) | set(Labels)
@@ -44,13 +47,7 @@ pub fn Field.category(
   weight: u32 = 1,
   loose: Bool = false,
 ) -> Field<R> {
-  Field { name, weight, kind: :category(if loose { loose_label(_, extract) } else { extract }) }
-}
-
-// A text is loosened as it's extracted, so nothing else ever sees how it was typed. That includes
-// the test for a blank, which is what keeps "-" from agreeing with "?".
-fn loose_label<R>(record: R, extract: fn(R) -> Text?) -> Text? {
-  spelling.loosen(try extract(record))
+  Field { name, weight, kind: if loose { :loose_category(extract) } else { :category(extract) } }
 }
 
 // One of a list of grades that are in order, such as poor, fair and good. They're evenly spaced,
@@ -90,13 +87,7 @@ pub fn Field.set(
   weight: u32 = 1,
   loose: Bool = false,
 ) -> Field<R> {
-  Field { name, weight, kind: :set(if loose { loose_labels(_, extract) } else { extract }) }
-}
-
-fn loose_labels<R>(record: R, extract: fn(R) -> List<Text>?) -> List<Text>? {
-  var given = try extract(record)
-  for edit label in given { label = spelling.loosen(label) }
-  given
+  Field { name, weight, kind: if loose { :loose_set(extract) } else { :set(extract) } }
 }
 
 fn Field.check(self) fails SetupError {
@@ -146,6 +137,10 @@ fn Field.value_in(self, record: R, origin: Origin) -> Value? {
     }
     :cycle(extract, _) => :cycle(try extract(record))
     :set(extract) => :set(Labels.of(try unless_all_blank(try extract(record))))
+
+    // A text is loosened before it's tested for being blank, or "-" would agree with "?".
+    :loose_category(extract) => :category(try unless_blank(loosen(try extract(record))))
+    :loose_set(extract) => :set(Labels.of(try unless_all_blank(loosen_all(try extract(record)))))
   }
 }
 
@@ -183,11 +178,12 @@ inline fn Field.compare(self, target: Value, other: Value) -> Finding {
   match (@kind, target, other) {
     (:number(_, ruler), :number(a), :number(b)) =>
       :compared(ruler.similarity(a, b) else return :no_scale)
-    (:category(_), :category(a), :category(b)) => :compared(if a == b { 1.0 } else { 0.0 })
+    (:category(_) | :loose_category(_), :category(a), :category(b)) =>
+      :compared(if a == b { 1.0 } else { 0.0 })
     (:grade(_, grades), :grade(a), :grade(b)) if max(a, b) < grades.size =>
       :compared(grade_similarity(a, b, grades.size))
     (:cycle(_, period), :cycle(a), :cycle(b)) => :compared(cycle.similarity(a, b, period))
-    (:set(_), :set(a), :set(b)) => :compared(a.similarity(b))
+    (:set(_) | :loose_set(_), :set(a), :set(b)) => :compared(a.similarity(b))
     else => panic("a field only compares values that it read itself")
   }
 }
@@ -235,6 +231,14 @@ spec fn Field.is_missing_in(self, record: R) -> Bool {
       given = extract(record) else return true
       given.size > 0 and every label in given { says_nothing(label) }
     }
+    :loose_category(extract) => {
+      given = extract(record) else return true
+      says_nothing(reading_of(given))
+    }
+    :loose_set(extract) => {
+      given = extract(record) else return true
+      given.size > 0 and every label in readings_of(given) { says_nothing(label) }
+    }
   }
 }
 
@@ -244,7 +248,7 @@ spec fn Field.is_bad_in(self, record: R) -> Bool {
     :number(extract, _) => extract(record) is some(number) and not number.is_finite()
     :grade(extract, grades) =>
       extract(record) is some(grade) and not says_nothing(grade) and not grades.has(grade)
-    :category(_) | :cycle(_, _) | :set(_) => false
+    :category(_) | :loose_category(_) | :cycle(_, _) | :set(_) | :loose_set(_) => false
   }
 }
 
@@ -260,6 +264,10 @@ spec fn Field.is_value_of(self, value: Value?, record: R) -> Bool {
     (:cycle(extract, _), :cycle(step)) => extract(record) == step
     (:set(extract), :set(set)) =>
       extract(record) is some(given) and identical(set.sorted, labels.members_of(given))
+    (:loose_category(extract), :category(label)) =>
+      extract(record) is some(given) and reading_of(given) == label
+    (:loose_set(extract), :set(set)) => extract(record) is some(given)
+      and identical(set.sorted, labels.members_of(readings_of(given)))
     else => false
   }
 }
@@ -298,5 +306,14 @@ spec fn Field.similarity_for(self, x: R, y: R) -> F64? {
       cycle.similarity_at(cycle.shorter_way(try extract(x), try extract(y), period), period)
     :set(extract) =>
       labels.jaccard(labels.members_of(try extract(x)), labels.members_of(try extract(y)))
+    :loose_category(extract) => if reading_of(try extract(x)) == reading_of(try extract(y)) {
+      1.0
+    } else {
+      0.0
+    }
+    :loose_set(extract) => labels.jaccard(
+      labels.members_of(readings_of(try extract(x))),
+      labels.members_of(readings_of(try extract(y))),
+    )
   }
 }

@@ -12,7 +12,7 @@ import ./cycle
 import ./labels { Labels, is_blank, says_nothing }
 import ./score as gower { Tally, Term }
 import ./span as spans { Finite, Ruler }
-import ./spelling
+import ./spelling { loosen, loosen_all, reading_of, readings_of }
 
 pub type Similarity = gower.Similarity
 pub type Side = gower.Side

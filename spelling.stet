@@ -10,3 +10,25 @@ pub fn loosen(take text: Text) -> Text {
   for edit byte in bytes { byte = byte.lower_ascii() }
   bytes.into_text() else panic("dropping or changing ASCII characters leaves valid UTF-8")
 }
+
+pub fn loosen_all(take texts: List<Text>) -> List<Text> {
+  for edit text in texts { text = loosen(text) }
+  texts
+}
+
+// What a loose field's reading means in the claims.
+pub spec fn reading_of(text: Str) -> Text {
+  text.bytes.filter(byte => not is_dropped(byte)).map(byte => small_letter(byte))
+}
+
+pub spec fn readings_of(texts: [Text]) -> [Text] { texts.map(text => reading_of(text)) }
+
+// Punctuation is the visible ASCII characters that are neither letters nor digits.
+pub spec fn is_dropped(byte: u8) -> Bool {
+  byte is ' ' | '\t' | '\r' | '\n'
+    or '!' <= byte <= '~' and not ('0' <= byte <= '9' or 'A' <= byte <= 'Z' or 'a' <= byte <= 'z')
+}
+
+pub spec fn small_letter(byte: u8) -> u8 {
+  if 'A' <= byte <= 'Z' { byte + 32 } else { byte }
+}

@@ -123,6 +123,12 @@ test "a search and its conditions go by the loose reading" {
   ]
 }
 
+test "a loose field refuses the conditions that an exact one does" {
+  name = Text(each("style", "features"))
+  expect house_scale().search(wanted, [], [:within(name, 1.0)]) fails SearchError.no_distance(name)
+  expect house_scale().search(wanted, [], [:includes("style")]) fails SearchError.not_a_set("style")
+}
+
 test "to a condition, what reads as empty is missing too" {
   (name, lacking) = each(
     ("style", House { ..wanted, style: "-" }),
