@@ -1,4 +1,6 @@
 // Loose fields, through what a caller can use.
+import random
+
 import likeness { BadValue, Condition, Failure, Field, Rejected, Scale, SearchError }
 
 fn as_label(label: Text) -> Text? { label }
@@ -142,4 +144,46 @@ test "to a condition, what reads as empty is missing too" {
   // The target's stray label isn't one that a candidate has to have.
   padded = House { ..wanted, features: ["En-suite", "-"] }
   expect house_scale().search(padded, [wanted], conditions).matches.size == 1
+}
+
+const marks = " \t\r\n!\"#$%&'()*+,-./:;<=>?@[\\]^_`\{|}~"
+
+// Changes the case of some of the letters A to Z, and puts marks after some of the characters.
+fn retyped(text: Str, edit rng: random.Rng) -> Text {
+  var typed = ""
+  for character in text.chars {
+    letter = Text("{character}")
+    typed.add(if rng.chance(0.5) { letter.upper_ascii() } else { letter.lower_ascii() })
+    while rng.chance(0.3) { typed.push_char(Char(marks[rng.below(marks.size)])) }
+  }
+
+  typed
+}
+
+fn House.retyped(self, edit rng: random.Rng) -> House {
+  House {
+    style: @style.map(text => retyped(text, edit rng)),
+    features: @features.map(text => retyped(text, edit rng)),
+  }
+}
+
+test "however the labels are retyped, no result changes" (
+  given: House,
+  others: List<House>,
+  seed: u32,
+) {
+  // The target has both fields, so that the conditions aren't refused, and some candidates agree.
+  target = House { style: "Flat{given.style else ""}", features: given.features + ["Loft"] }
+  candidates = others
+    + others.map(other => House { ..target, features: other.features + target.features })
+    + [given, target]
+
+  var rng = random.new(seed)
+  new_target = target.retyped(edit rng)
+  new_candidates = candidates.map(candidate => candidate.retyped(edit rng))
+  scale = house_scale()
+  expect scale.compare(given.retyped(edit rng), new_target) == scale.compare(given, target)
+  expect scale.rank(new_target, new_candidates) == scale.rank(target, candidates)
+  expect scale.search(new_target, new_candidates, conditions)
+    == scale.search(target, candidates, conditions)
 }

@@ -4,32 +4,71 @@ import likeness { Condition, Failure, Field, Order, Scale, SearchError, SearchRe
 
 // There are few values of each kind, so that records often agree.
 type Word = a | b | c | d
-data Item { size: i8?, color: Word?, grade: Word?, hour: i8?, tags: List<Word>? }
+
+// A loose field reads the last three as a, b and nothing.
+table Label | text: Str {
+  a         | "a"
+  b         | "b"
+  c         | "c"
+  d         | "d"
+  capital_a | "A"
+  padded_b  | " b."
+  dash      | "-"
+}
+
+data Item { size: i8?, color: Label?, grade: Word?, hour: i8?, tags: List<Label>? }
 type Weight = u32 where it <= 4
 type Percent = Int where 0 <= it <= 100
 
 data Ends { low: i8, high: i8 } where low < high
 
-data Setup { weights: [Weight; 5], min_percent: Percent, stated: Ends?, reference: List<Item> }
-  where weights.any(weight => weight > 0)
+data Setup {
+  weights: [Weight; 5],
+  min_percent: Percent,
+  stated: Ends?,
+  reference: List<Item>,
+  is_color_loose: Bool,
+  are_tags_loose: Bool,
+} where weights.any(weight => weight > 0)
 
 fn size(item: Item) -> F64? { item.size.map(size => F64(size)) }
-fn color(item: Item) -> Text? { Text((try item.color).name) }
+fn color(item: Item) -> Text? { Text((try item.color).text) }
 fn grade(item: Item) -> Text? { Text((try item.grade).name) }
 fn hour(item: Item) -> Int? { Int(try item.hour) }
-fn tags(item: Item) -> List<Text>? { (try item.tags).map(tag => Text(tag.name)) }
+fn tags(item: Item) -> List<Text>? { (try item.tags).map(tag => Text(tag.text)) }
 
 fn Setup.scale(self) -> Scale<Item> {
   span = @stated.map(ends => Span { low: F64(ends.low), high: F64(ends.high) })
   fields = [
     Field.number("size", size, @weights[0], span),
-    Field.category("color", color, @weights[1]),
+    Field.category("color", color, @weights[1], @is_color_loose),
     Field.grade("grade", grade, ["a", "b", "c", "d"], @weights[2]),
     Field.cycle("hour", hour, 24, @weights[3]),
-    Field.set("tags", tags, @weights[4]),
+    Field.set("tags", tags, @weights[4], @are_tags_loose),
   ]
 
   likeness.fit(fields, @reference, F64(@min_percent) / 100.0)
+}
+
+fn Label.loosely(self) -> Label? {
+  match self {
+    :capital_a => :a
+    :padded_b => :b
+    :dash => none
+    else => self
+  }
+}
+
+// The item as its fields read it.
+fn Setup.read(self, given: Item) -> Item {
+  var item = copy given
+  if @is_color_loose and given.color is some(label) { item.color = label.loosely() }
+  if @are_tags_loose and given.tags is some(labels) and not labels.is_empty() {
+    left = labels.filter_map(label => label.loosely())
+    item.tags = if left.is_empty() { none } else { left }
+  }
+
+  item
 }
 
 fn size_distance(reference: [Item], x: Item, y: Item, stated: Ends? = none) -> F64? {
@@ -73,21 +112,21 @@ fn hour_distance(x: Item, y: Item) -> F64? {
 
 fn tags_distance(x: Item, y: Item) -> F64? {
   (xs, ys) = (try x.tags, try y.tags)
-  either = Word.all.count(word => xs.has(word) or ys.has(word))
+  either = Label.all.count(label => xs.has(label) or ys.has(label))
   if either == 0 {
     0.0
   } else {
-    F64(Word.all.count(word => xs.has(word) != ys.has(word))) / F64(either)
+    F64(Label.all.count(label => xs.has(label) != ys.has(label))) / F64(either)
   }
 }
 
 fn Setup.distances(self, x: Item, y: Item) -> List<F64?> {
   [
     size_distance(@reference, x, y, @stated),
-    color_distance(x, y),
+    color_distance(@read(x), @read(y)),
     grade_distance(x, y),
     hour_distance(x, y),
-    tags_distance(x, y),
+    tags_distance(@read(x), @read(y)),
   ]
 }
 
@@ -273,7 +312,7 @@ fn Setup.allows(self, wish: Wish, target: Item) -> Bool {
     :present(_) => true
     :alike(column, _) => @distances(target, target)[Int(column)] is not none
     :within(column, _) => column is :size | :grade | :hour and target.has(column)
-    :includes(column) => column is :tags and target.has(column)
+    :includes(column) => column is :tags and @read(target).has(column)
   }
 }
 
@@ -282,7 +321,7 @@ fn reaches(figure: F64, level: Twelfths) -> Bool { figure > F64(level) / 12.0 - 
 
 // Returns none if the candidate lacks the field.
 fn Setup.grants(self, wish: Wish, target: Item, candidate: Item) -> Bool? {
-  if not candidate.has(wish.column()) { return none }
+  if not @read(candidate).has(wish.column()) { return none }
   distance = @distances(target, candidate)[Int(wish.column())]
   match wish {
     :present(_) => true
@@ -291,8 +330,8 @@ fn Setup.grants(self, wish: Wish, target: Item, candidate: Item) -> Bool? {
     :within(:grade, halves) => 2.0 * (3.0 * (try distance)).round() <= F64(halves)
     :within(_, halves) => 2.0 * (12.0 * (try distance)).round() <= F64(halves)
     :includes(_) => {
-      own = try candidate.tags
-      (try target.tags).all(tag => own.has(tag))
+      own = try @read(candidate).tags
+      (try @read(target).tags).all(tag => own.has(tag))
     }
   }
 }
