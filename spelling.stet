@@ -5,6 +5,8 @@ const ignored = ascii_set(" \t\r\n!\"#$%&'()*+,-./:;<=>?@[\\]^_`\{|}~")
 // Reads A to Z as a to z, and drops spaces, tabs, carriage returns, line feeds and ASCII
 // punctuation. Every other character is kept.
 pub fn loosen(take text: Text) -> Text {
+  claim result == reading_of(old text)
+
   var bytes = text.into_bytes()
   bytes.retain(byte => not ignored.has(byte))
   for edit byte in bytes { byte = byte.lower_ascii() }
@@ -12,13 +14,46 @@ pub fn loosen(take text: Text) -> Text {
 }
 
 pub fn loosen_all(take texts: List<Text>) -> List<Text> {
+  claim result == readings_of(old texts)
+
   for edit text in texts { text = loosen(text) }
   texts
 }
 
 // What a loose field's reading means in the claims.
 pub spec fn reading_of(text: Str) -> Text {
-  text.bytes.filter(byte => not is_dropped(byte)).map(byte => small_letter(byte))
+  opaque
+
+  claim result.bytes == read_bytes(text.bytes)
+
+  stays_utf8(text.bytes)
+  read_bytes(text.bytes)
+}
+
+spec fn read_bytes(bytes: [u8]) -> [u8] {
+  bytes.filter(byte => not is_dropped(byte)).map(byte => small_letter(byte))
+}
+
+// The bytes of a longer character are all over 127, so none of them is dropped or changed.
+proof fn stays_utf8(bytes: [u8]) {
+  require is_utf8(bytes)
+  claim is_utf8(read_bytes(bytes))
+
+  if bytes.size == 0 { return }
+  utf8_rest(bytes)
+  width = utf8_width(bytes[0])
+  (first, rest) = (bytes[..width], bytes[width..])
+  stays_utf8(rest)
+  prove bytes == first + rest
+  prove read_bytes(bytes) == read_bytes(first) + read_bytes(rest)
+  if bytes[0] < 128 {
+    utf8_ascii(read_bytes(first))
+  } else {
+    prove every byte in first { byte >= 128 }
+    prove read_bytes(first) == first
+  }
+
+  utf8_join(read_bytes(first), read_bytes(rest))
 }
 
 pub spec fn readings_of(texts: [Text]) -> [Text] { texts.map(text => reading_of(text)) }
