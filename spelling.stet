@@ -59,11 +59,40 @@ proof fn stays_utf8(bytes: [u8]) {
 pub spec fn readings_of(texts: [Text]) -> [Text] { texts.map(text => reading_of(text)) }
 
 // Punctuation is the visible ASCII characters that are neither letters nor digits.
-pub spec fn is_dropped(byte: u8) -> Bool {
+spec fn is_dropped(byte: u8) -> Bool {
   byte is ' ' | '\t' | '\r' | '\n'
     or '!' <= byte <= '~' and not ('0' <= byte <= '9' or 'A' <= byte <= 'Z' or 'a' <= byte <= 'z')
 }
 
-pub spec fn small_letter(byte: u8) -> u8 {
+spec fn small_letter(byte: u8) -> u8 {
   if 'A' <= byte <= 'Z' { byte + 32 } else { byte }
+}
+
+// The claims on comparisons and searches see a loose field's text only through its reading, so
+// these two are why retyping a label is harmless.
+pub proof fn case_changes_no_reading(a: Str, b: Str) {
+  require a.size == b.size
+  require every at in 0..a.size {
+    a[at] == b[at] or a[at].is_letter() and b[at].is_letter() and (Int(a[at]) - b[at]).abs() == 32
+  }
+
+  claim reading_of(a) == reading_of(b)
+
+  same_letters_read_the_same(a.bytes, b.bytes)
+}
+
+pub proof fn marks_change_no_reading(plain: Str, marked: Str, at: Size, marks: [u8]) {
+  require at <= plain.size, marked.bytes == plain.bytes[..at] + marks + plain.bytes[at..]
+  require every mark in marks { is_dropped(mark) }
+  claim reading_of(marked) == reading_of(plain)
+
+  prove plain.bytes == plain.bytes[..at] + plain.bytes[at..]
+}
+
+proof fn same_letters_read_the_same(a: [u8], b: [u8]) {
+  require a.size == b.size
+  require every at in 0..a.size { small_letter(a[at]) == small_letter(b[at]) }
+  claim read_bytes(a) == read_bytes(b)
+
+  if a.size > 0 { same_letters_read_the_same(a[..a.size - 1], b[..b.size - 1]) }
 }
