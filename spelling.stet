@@ -6,6 +6,7 @@ const ignored = ascii_set(" \t\r\n!\"#$%&'()*+,-./:;<=>?@[\\]^_`\{|}~")
 // punctuation. Every other character is kept.
 pub fn loosen(take text: Text) -> Text {
   claim result == reading_of(old text)
+  claim never panics
 
   var bytes = text.into_bytes()
   bytes.retain(byte => not ignored.has(byte))
