@@ -45,15 +45,7 @@ proof fn stays_utf8(bytes: [u8]) {
   width = utf8_width(bytes[0])
   (first, rest) = (bytes[..width], bytes[width..])
   stays_utf8(rest)
-  prove bytes == first + rest
-  prove read_bytes(bytes) == read_bytes(first) + read_bytes(rest)
-  if bytes[0] < 128 {
-    utf8_ascii(read_bytes(first))
-  } else {
-    prove every byte in first { byte >= 128 }
-    prove read_bytes(first) == first
-  }
-
+  prove if bytes[0] >= 128 { read_bytes(first) == first }
   utf8_join(read_bytes(first), read_bytes(rest))
 }
 
