@@ -66,7 +66,7 @@ Each field that both records have gets a similarity from 0 to 1.
 | Field | Extracts | Similarity |
 |-|-|-|
 | `Field.number` | `F64?` | 1 − difference / span, or 0 if the difference is more than the span |
-| `Field.category` | `Text?` | 1 if the texts are exactly the same, and otherwise 0 |
+| `Field.category` | `Text?` | 1 if the texts are the same, and otherwise 0 |
 | `Field.grade` | `Text?` | 1 − steps apart / steps from the first grade to the last |
 | `Field.cycle` | `Int?` | 1 − steps the shorter way around / half the period |
 | `Field.set` | `List<Text>?` | labels in both / labels in either, or 1 for two empty sets |
@@ -77,7 +77,8 @@ Each field that both records have gets a similarity from 0 to 1.
   one or more blank texts and nothing else, as splitting a blank cell gives. Its field is left out
   of the mean, and its part's `finding` says which record lacks it.
 - **A blank text** is empty, or has nothing but spaces, tabs, carriage returns and line feeds. Any
-  other text is compared exactly as given, with nothing trimmed.
+  other text is compared exactly as given, with nothing trimmed, unless its field is
+  [loose](#loose-fields).
 - **The coverage** is the share of the total weight that was compared. If it's 0 or under
   `min_coverage`, the pair is incomparable.
 - **The least and the most** are what the pair would score if every field that wasn't compared had a
@@ -179,6 +180,49 @@ disagreement, so erasing a value never moves a candidate up or gets it in. The p
 record that really is alike sinks. So keep the order by score when you'd rather see those and look up
 what they lack. With no gaps, the two orders are the same.
 
+## Loose fields
+When several people type the labels, declare a category or a set as loose. It's chosen for each
+field, and is off by default.
+```stet
+import vendor/likeness { Field }
+
+data Listing { style: Text?, features: List<Text>? }
+
+fn style(listing: Listing) -> Text? { listing.style }
+fn features(listing: Listing) -> List<Text>? { listing.features }
+
+fn main() {
+  fields = [
+    Field.category("style", style, loose: true),
+    Field.set("features", features, loose: true),
+  ]
+
+  ours = Listing { style: "Semi-detached", features: ["En-suite", "garden"] }
+  theirs = Listing { style: "SEMI DETACHED", features: ["en suite", "ENSUITE"] }
+  for part in likeness.fit(fields, []).compare(ours, theirs).parts {
+    if part.finding is :compared(similarity) { Console.print("{part.field} {similarity}") }
+  }
+}
+```
+```text
+style 1
+features 0.5
+```
+A loose field reads each text, in the target and in the candidates, with two changes:
+- The letters A to Z are read as a to z.
+- Spaces, tabs, carriage returns, line feeds and ASCII punctuation are dropped, wherever they stand.
+  That punctuation is the 32 visible ASCII characters that are neither letters nor digits.
+
+Every other character is kept, so "Café" is neither "cafe" nor "CAFÉ". Comparisons, rankings,
+searches and conditions all go by this reading, and in a set, labels that read the same are one
+label. Grades and field names are always exact.
+
+A text with nothing left, such as "-" or "?", is blank. So it's a missing category, it's no label in
+a set, and a set of only such texts is missing.
+
+**Keep codes in a field that isn't loose.** In a loose one, "C++" and "C#" become the same, and so
+do "1.5" and "15".
+
 ## Stating a span
 A number's span is fitted to the reference, unless you state it in the field's own units:
 ```stet
@@ -218,6 +262,9 @@ have to stay the same as the reference changes.
   limit allows, and nobody who's beyond the limit comes before one of them.
 - **Erasing values** from a candidate never gets it past the conditions, the minimum coverage or the
   floor of a cautious search, and never puts it earlier in that order.
+- **Loose fields.** Each text is read with just the two changes above, and the other rules here hold
+  of that reading, including what's missing. Changing the case of A to Z, or putting spaces or ASCII
+  punctuation anywhere in a text, doesn't change its reading.
 - **Cyclic values.** In the similarity that `compare` reports, the last value is as near to the first
   as the second is, and whole turns change nothing.
 - **Stated spans.** Whatever the reference is, the scale reports the span that was stated, and the
@@ -254,6 +301,9 @@ Most of these are tested on generated records, some against the plain model in t
 - That units don't matter, with a stated span or, apart from noisy numbers, a fitted one.
 - That the contributions add up to the score, up to rounding, and that a score is the same either
   way round.
-- That `Field.number` and the others declare what they're asked to, and their defaults.
+- That retyping a loose field's labels leaves a whole comparison, ranking or search as it was. The
+  proof is about each text's reading.
+- That `Field.number` and the others declare what they're asked to, such as a loose field, and their
+  defaults.
 - What each failure holds and says.
 - That a target with many labels doesn't slow the ranking or the search of small candidates.
