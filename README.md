@@ -176,9 +176,9 @@ A `BadValue` fails the whole search, unless its candidate is skipped.
 **Choose the cautious order when the candidates have gaps and you'll act on the best few.** A score
 leaves gaps out, so they can flatter a record: one that agrees on the half that's known scores 1, and
 beats a full record that's nearly the same. The cautious order counts a gap as a complete
-disagreement, so erasing a value never moves a candidate up or gets it in. The price is that a thin
-record that really is alike sinks. So keep the order by score when you'd rather see those and look up
-what they lack. With no gaps, the two orders are the same.
+disagreement, so on the same scale, a gap never moves a candidate up or gets it in. The price is that
+a thin record that really is alike sinks. So keep the order by score when you'd rather see those and
+look up what they lack. With no gaps, the two orders are the same.
 
 ## Loose fields
 When several people type the labels, declare a category or a set as loose. It's chosen for each
@@ -242,7 +242,7 @@ have to stay the same as the reference changes.
 ## What's proved
 - **Parts.** Each part of a comparison has its field's name and weight, and the similarity that the
   table above gives for the two records, from 0 to 1. A field is reported as missing exactly when a
-  record lacks it, along with which one.
+  record lacks it, along with which one. A number that has no span gets no similarity.
 - **Scores.** A score is the weighted mean of the parts that were compared, and is from 0 to 1. Each
   contribution is its part's term of that mean. A missing field adds nothing, so a pair that agrees
   on nothing scores 0 if it has a score, however many gaps it has.
@@ -260,13 +260,15 @@ have to stay the same as the reference changes.
   the right reason. Every match meets every condition and reaches the floor, and has its own
   candidate's score, coverage and parts. The matches are in the chosen order, there are as many as the
   limit allows, and nobody who's beyond the limit comes before one of them.
-- **Erasing values** from a candidate never gets it past the conditions, the minimum coverage or the
-  floor of a cautious search, and never puts it earlier in that order.
+- **Erasing values.** In a cautious search on the same scale, making some of a candidate's fields
+  missing never helps it. If it was incomparable, rejected or under the floor, it's still left out,
+  and otherwise it's no earlier in the order. It can gain if you fit the scale again without those
+  values, or if you only take labels out of a set.
 - **Loose fields.** Each text is read with just the two changes above, and the other rules here hold
   of that reading, including what's missing. Changing the case of A to Z, or putting spaces or ASCII
   punctuation anywhere in a text, doesn't change its reading.
-- **Cyclic values.** In the similarity that `compare` reports, the last value is as near to the first
-  as the second is, and whole turns change nothing.
+- **Cyclic values.** December is as near to January as February is, and likewise for any period.
+  Adding whole turns to a value changes no similarity.
 - **Stated spans.** Whatever the reference is, the scale reports the span that was stated, and the
   similarity that `compare` reports is the table's formula on that span.
 - **Refusals.** `compare` and `rank` fail exactly when a record has a number that isn't finite or an
@@ -278,24 +280,25 @@ have to stay the same as the reference changes.
   two or more grades with none blank or repeated, and the reference's numbers are finite.
 
 The proofs stop here:
-- They take a fitted span as given. A number's formula leaves out a span whose ends are more than the
-  largest F64 apart, and a fitted one whose ends are the same up to rounding.
-- Within's formula leaves out numbers that are more than the largest F64 apart, and counts of 2^53
-  steps or more.
+- Nothing is proved about which span a number is fitted to, or that it gets one. The rules above hold
+  for whatever span the scale has.
+- A number's formula isn't proved on a span that's wider than the largest F64, or on a fitted one
+  whose ends are the same up to rounding, as when the reference never varies.
+- The condition `:within` isn't proved for numbers that are more than the largest F64 apart, or for
+  2^53 steps or more.
 - Formulas are proved as they're worked out in floating point, with no bound on the rounding.
-- They're checked with Int as the record type, and with the demo's and the benchmark's records.
-  Those on stated spans have a scale of one field, whose record is just its number.
+- Each rule is proved for a sample record type or two, and not for yours. Those on cyclic values and
+  stated spans are proved for a scale of one field.
 - They say nothing of a call that panics. Three assumptions are checked at run time: that there are
   under 2^31 fields, that a field only compares values that it read itself, and that a condition that
   wasn't refused can be applied.
 
 ## What's only tested
 Most of these are tested on generated records, some against the plain model in tests/model.tests.
-- How a span is fitted, and so the limit on outliers. Also the two kinds of span named above, and
-  which differences count as rounding in fitting.
+- How a span is fitted, and so the limit on outliers and which differences count as rounding.
+- The cases of a number's formula and of `:within` that the proofs leave out.
 - That a score stays between its bounds however the gaps are filled in.
-- That a search with no options gives the ranking, and that a skipped candidate isn't read. Also the
-  two cases of within named above.
+- That a search with no options gives the ranking, and that a skipped candidate isn't read.
 - That erasing never moves a candidate up the list of matches itself, or inside a limit. The proof
   is about the order that the list is in.
 - That units don't matter, with a stated span or, apart from noisy numbers, a fitted one.
