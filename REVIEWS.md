@@ -42,3 +42,56 @@ Each of these was seen, and could hurt a user. None breaks a rule in README.md o
    through and rejects 100000.3. In cents, both get through.
 8. **Within 0 lets different whole numbers through, once they're large.** On times in microseconds,
    1.8e15 + 3 is within 0 of 1.8e15, though an F64 holds both exactly.
+
+## 2027-01-07, at f46fd4a
+**One bug was found.** No score was wrong.
+
+### Bug: a program that ranks or searches can't be released
+**Input.** README.md's first example, in a new program, with stet 55:
+```sh
+stet new app tool && cd app
+rm src/main.tests src/rules.stet test/*
+stet add PATH/TO/likeness vendor/likeness
+# Put README.md's first example in src/main.stet.
+stet check --fix && git add -A && git commit -m "Try likeness"
+stet release
+```
+**The right answer** is a release in out/main. SPEC.md asks for a package that other programs import,
+and `stet release` is how they ship. The same steps gave one at 1bbe82f, before the search was added,
+and the search's ticket said "Today's calls need no change".
+
+**What it did.** It exits with 1, and builds nothing. Each of six errors says that a guard is unproved,
+that `must only panic explicitly` covers it, and "This is in package `vendor/likeness`. Its author
+needs to fix it." They're at conditions.stet:84, ranking.stet:164 (two), and search.stet:157, 186 and
+194. Adding README.md's search gives a seventh, at search.stet:99.
+- It fails the same way for the demo as an outside program, for records that are just an `Int`, and
+  with the package as it was at 27cf83c, when the search's ticket was closed.
+- Running `stet prove deps` first doesn't help. Nor does copying proofs/ into the program, or giving
+  the program a `must only panic explicitly` of its own.
+- A program that only calls `fit` and `compare` is released, such as README.md's loose example.
+- Nothing gives a warning beforehand. In the program, `stet check`, `stet prove` and `stet build` pass,
+  and the build prints the right answers. In the package, `stet release` passes, and so does
+  `stet release demo/main.stet`.
+
+### What else was tried
+All of it went through separate programs that added the package, and looked where the last review
+didn't. Builds for JavaScript or wasm, and a package added from `stet publish`, weren't tried.
+- Twelve kinds of record, including ones that borrow, can't be copied or are empty, and CSV rows, maps,
+  optionals, variants and tuples. All gave the right answers.
+- Records that are just row numbers, with a column of up to a million values stored in each extracting
+  function. Time grew about in step with the rows, also for a million separate comparisons or searches.
+- One scale used by 64 tasks, and one fitted at build time as a constant. The rankings were the same.
+- 60,000 fits, comparisons and `:within` conditions on numbers at both ends of F64's range or a few bits
+  apart, against exact fractions. Similarities and conditions all agreed. 43 spans differed, on
+  references whose middle values are a few times 5e-324, which no real data has.
+- The same reference many times over, −0 against 0, the least and greatest `Int` on a cycle, and cells
+  of control or invisible characters.
+
+### For the owner to decide
+These add to gaps 2 and 3 above. Neither breaks a rule in README.md or NOTES.md.
+
+9. **More of the same data can flatten a field,** since "a few" grows only as the square root. On a
+   hundred 2s, one 3 and two 9999s, 2 scores 0.78 against 3. It still does on 25 copies of that
+   reference, but scores 0.9999 on 26, though the outliers are still just 2% of it.
+10. **Cells that look empty can agree.** Two that hold just a form feed, a NUL, a zero-width space
+    (U+200B) or a byte order mark (U+FEFF) score 1, loose or not.
