@@ -32,6 +32,17 @@ readme() {
   ' "$package/README.md"
 }
 
+# A caller's release takes none of the package's claims on trust, and may not find the proof of a long
+# one for its own types. So no guard in generic code may need more than a short claim. If one does,
+# the verdict goes on to say that it's left for `stet prove`.
+stet new guards tool empty > /dev/null
+(
+  cd guards
+  stet add "$package" vendor/likeness > /dev/null
+  stet check -v deps/vendor.likeness/likeness.stet > report 2>&1 || true
+  grep -qx 'check: passed\.' report || { cat report; exit 1; }
+)
+
 readme stet 1 | release first
 readme text 1 | diff - first/printed
 
@@ -58,3 +69,62 @@ fn main() {
 }
 STET
 printf '0.75\n[2, 3, 1, 0]\n[2, 3]\n' | diff - numbers/printed
+
+release records <<'STET'
+import vendor/likeness { Condition, Field, Span }
+
+// Makes every call, with a field of every kind. The second record has to be unlike the first.
+fn try_out<R>(records: [R], take key: fn(R) -> Int) {
+  fields = [
+    Field<R>.number("fitted", number(_, key)),
+    Field<R>.number("stated", number(_, key), span: Span { low: 0.0, high: 1.0 }),
+    Field<R>.category("category", label(_, key)),
+    Field<R>.category("loose category", label(_, key), loose: true),
+    Field<R>.grade("grade", label(_, key), ["0", "1"]),
+    Field<R>.cycle("cycle", step(_, key), period: 2),
+    Field<R>.set("set", labels(_, key)),
+    Field<R>.set("loose set", labels(_, key), loose: true),
+  ]
+
+  scale = likeness.fit(fields, records)
+  conditions: List<Condition> =
+    [:present("grade"), :alike("category", 1.0), :within("cycle", 0.0), :includes("set")]
+  high = scale.span("fitted")?.high else -1.0
+  most = scale.compare(records[0], records[1]).bounds()?.most else -1.0
+  ranked = scale.rank(records[1], records).matches.map(found => found.bounds().least)
+  result = scale.search(records[1], records, conditions, order: :cautious, floor: 0.5, limit: 1)
+  Console.print("{high} {most} {ranked} {result.matches.map(found => found.position)}")
+}
+
+fn number<R>(record: R, key: fn(R) -> Int) -> F64? { F64(key(record)) }
+fn label<R>(record: R, key: fn(R) -> Int) -> Text? { "{key(record)}" }
+fn step<R>(record: R, key: fn(R) -> Int) -> Int? { key(record) }
+fn labels<R>(record: R, key: fn(R) -> Int) -> List<Text>? { ["{key(record)}"] }
+
+data Borrowed { text: Str }
+unique type Ticket { seat: Int }
+type Tree = leaf | branch(List<Tree>)
+
+fn of_float(record: F64) -> Int { record.to_int() else panic("it's whole") }
+fn of_optional(record: Int?) -> Int { record else 0 }
+fn of_tuple(record: (Text, Int)) -> Int { record.1 }
+fn of_map(record: Map<Text, Int>) -> Int { record.size }
+fn of_row(record: Int, column: List<Int>) -> Int { column[record] }
+fn of_borrowed(record: Borrowed) -> Int { record.text.size }
+fn of_ticket(record: Ticket) -> Int { record.seat }
+fn of_tree(record: Tree) -> Int {
+  if record is :branch(trees) { 1 + trees.sum(tree => of_tree(tree)) } else { 0 }
+}
+
+fn main() {
+  try_out<F64>([0.0, 1.0], of_float)
+  try_out<Int?>([none, 1], of_optional)
+  try_out<(Text, Int)>([("a", 0), ("b", 1)], of_tuple)
+  try_out<Map<Text, Int>>([Map(), Map.of_pairs([("a", 1)])], of_map)
+  try_out<Int>([1, 0], of_row(_, [1, 0]))
+  try_out<Borrowed>([Borrowed { text: "" }, Borrowed { text: "a" }], of_borrowed)
+  try_out<Ticket>([Ticket { seat: 0 }, Ticket { seat: 1 }], of_ticket)
+  try_out<Tree>([:leaf, :branch([:leaf])], of_tree)
+}
+STET
+yes '1 0 [1, 0] [1]' | head -n 8 | diff - records/printed
