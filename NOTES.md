@@ -28,6 +28,8 @@ None.
     or gets it in.
 11. On a loose field, changing the case of a text's letters A to Z, or putting spaces or ASCII
     punctuation between its letters, changes no result.
+12. A program that imports the package can be released, whatever its record type and whichever calls
+    it makes, and its release gives the answers that its ordinary build gives.
 
 ## Other rules
 - Too little in common is less than half of the total weight, unless the caller chooses another share.

@@ -309,4 +309,6 @@ Most of these are tested on generated records, some against the plain model in t
 - That `Field.number` and the others declare what they're asked to, such as a loose field, and their
   defaults.
 - What each failure holds and says.
+- That a program which adds the package can be released, and then prints what its ordinary build
+  does. test/release.sh tries the examples above, the demo, and every call on several record types.
 - That a target with many labels doesn't slow the ranking or the search of small candidates.

@@ -32,6 +32,8 @@ pub type Shortfall = missing | unmet
 pub data Rejected { position: Size, failures: List<Failure> }
 
 fn Scale.field_position(self, name: Str) -> Size? {
+  claim if result is some(at) { at < @fields.size }
+
   @fields.find_where(field => field.name == name)
 }
 
@@ -68,7 +70,7 @@ fn Scale.failures(
   target: ProofOnly<R>,
   candidate: ProofOnly<R>,
 ) -> List<Failure> {
-  require named.size == conditions.size
+  require named.size == conditions.size, named.all(at => at < @fields.size)
   require values.size == @fields.size
   require reading.values.size == @fields.size, reading.terms.size == @fields.size
   proved require every i, condition in conditions { @field_named(condition) == named[i] }

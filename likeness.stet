@@ -4,6 +4,8 @@
 
 pub module
 
+// A caller's release proves the guards in generic code again, for its own record type, and can
+// count only on short claims. So a size that a guard needs has a claim to itself.
 must only panic explicitly
 
 part conditions, erasing, fields, ranking, search
@@ -194,9 +196,9 @@ pub fn Scale.compare(self, target: R, other: R) -> Comparison fails BadValue {
 
 fn Scale.values_in(self, record: R, origin: Origin) -> List<Value?> {
   claim fails == @has_bad_value(record)
+  claim if succeeds { result.size == @fields.size }
   claim if succeeds {
-    result.size == @fields.size
-      and every at, field in @fields { (result[at] is none) == field.is_missing_in(record) }
+    every at, field in @fields { (result[at] is none) == field.is_missing_in(record) }
   }
 
   claim if succeeds { @are_values_of(result, record) }
@@ -208,8 +210,9 @@ fn Scale.values_in(self, record: R, origin: Origin) -> List<Value?> {
 fn Scale.terms(self, target: [Value?], other: R, origin: Origin) -> List<Term> {
   require target.size == @fields.size
   claim fails == @has_bad_value(other)
+  claim if succeeds { result.size == @fields.size }
   claim if succeeds {
-    result.size == @fields.size and every at, field in @fields {
+    every at, field in @fields {
       result[at].weight == field.weight
         and (result[at].finding is :missing(_))
           == (target[at] is none or field.is_missing_in(other))

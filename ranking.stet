@@ -21,8 +21,9 @@ pub data Ranking { matches: List<Match>, incomparable: List<Incomparable> }
 
 // This has just what the sort needs, since a larger one is slower to move. The figure is the score
 // or the least, whichever the order goes by, after rounding.
-type Standing { position: Size, figure: F64, coverage: F64 } where 0.0 <= coverage <= 1.0
+type Standing { position: Size, figure: F64, coverage: F64 }
   claim not @figure.is_nan()
+  claim 0.0 <= @coverage <= 1.0
 
 // Compares each candidate with the target. Of two scores that round to the same twelve decimal
 // places, the one with more coverage comes first, and then the earlier candidate. The scores are
@@ -160,8 +161,12 @@ fn Scale.best_matches(
     invariant every found in matches { @describes_match(found, target, candidates) }
 
     position = standing.position
+
+    // A plain index would have a guard that needs the long claims above.
+    prove position < candidates.size  // So the panic below can't happen.
+    candidate = candidates.get(position) else panic("a standing is that of a candidate")
     Comparison { score: known, coverage, parts } =
-      @explain(@terms(values, candidates[position], :candidate(position)))
+      @explain(@terms(values, candidate, :candidate(position)))
     prove known is not none  // So the panic below can't happen.
     score = known else panic("a candidate that had a score still has one")
     matches.push(Match { position, score, coverage, parts })

@@ -1,6 +1,7 @@
 #!/bin/sh
 # Adds the package to new programs, as a user would, and releases each. The package's own checks
-# can't stand in for this, since a release proves generic code's guards again for the caller's types.
+# can't stand in for this, since a release proves generic code's guards again for the caller's
+# types. Most of the time goes on the first `stet add`, whose proofs are then cached.
 set -eu
 
 package=$PWD
@@ -32,9 +33,9 @@ readme() {
   ' "$package/README.md"
 }
 
-# A caller's release takes none of the package's claims on trust, and may not find the proof of a long
-# one for its own types. So no guard in generic code may need more than a short claim. If one does,
-# the verdict goes on to say that it's left for `stet prove`.
+# A caller's release takes none of the package's claims on trust, and may not find the proof of a
+# long one for its own types. So no guard in generic code may need more than a short claim. If one
+# does, the verdict goes on to say that it's left for `stet prove`.
 stet new guards tool empty > /dev/null
 (
   cd guards
