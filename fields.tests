@@ -205,7 +205,8 @@ test "labels agree only if they're exactly the same" {
     ("red", "reddish"),
     ("é", "e\u{301}"),
     ("1", "01"),
-    ("\u{a0}", "\u{a0} "),
+    ("red", "\u{feff}red"),
+    ("\u{2060}", "\u{2060} "),
     ("red", "red\r"),
   )
 

@@ -82,7 +82,18 @@ spec fn is_ascending(labels: [Text]) -> Bool {
 
 // What "blank" means in the claims. An empty text is blank too.
 pub spec fn says_nothing(text: Str) -> Bool {
-  every byte in text.bytes { byte == ' ' or byte == '\t' or byte == '\r' or byte == '\n' }
+  opaque
+
+  every code in utf8_chars(text) { shows_nothing(code) }
+}
+
+// The invisible characters, by code point.
+pub spec fn shows_nothing(code: Int) -> Bool {
+  is_control = 0x0 <= code <= 0x1F or 0x7F <= code <= 0x9F
+  is_white_space = code is 0x20 | 0xA0 | 0x1680 | 0x2028 | 0x2029 | 0x202F | 0x205F | 0x3000
+    or 0x2000 <= code <= 0x200A
+  is_zero_width = 0x200B <= code <= 0x200F or code == 0xFEFF
+  is_control or is_white_space or is_zero_width
 }
 
 // Each label that isn't blank, once.

@@ -1,3 +1,5 @@
+import ./tests/characters { invisible }
+
 data Shirt { color: Text? = none, cloth: Text? = none }
 
 fn color(shirt: Shirt) -> Text? { shirt.color }
@@ -136,25 +138,22 @@ fn form_color(form: Form) -> Text? { form.color }
 fn form_size(form: Form) -> Text? { form.size }
 fn form_tags(form: Form) -> List<Text>? { form.tags }
 
-table Space       | text: Str {
-  space           | " "
-  tab             | "\t"
-  carriage_return | "\r"
-  line_feed       | "\n"
-}
+// A position among the invisible characters.
+type Space = Size where it < invisible.size
 
-fn blank_of(spaces: [Space]) -> Text { spaces.map(space => space.text).join("") }
+fn blank_of(spaces: [Space]) -> Text { Text.from_chars(spaces.map(space => invisible[space])) }
 
 test "a record that was left blank is like no other, whatever kind of field reads it" (
   spaces: List<Space>,
   more_cells: List<List<Space>>,
   shade: Text?,
   tags: List<Text>?,
+  loose: Bool,
 ) {
   fields = [
-    Field.category("color", form_color),
+    Field.category("color", form_color, loose: loose),
     Field.grade("size", form_size, ["small", "large"]),
-    Field.set("tags", form_tags),
+    Field.set("tags", form_tags, loose: loose),
   ]
 
   scale = fit(fields, [], min_coverage: 0.0)
@@ -178,12 +177,11 @@ test "a blank is no label in a set, and can't be declared as a grade" (spaces: L
   expect fit([Field.grade("size", form_size, grades)], []) fails SetupError.empty_grade("size")
 }
 
-// This includes the form feed, the no-break space and the rest of Unicode's white space.
 test "any other character makes a text a value" {
   for code in u32(0)..=0xFFFF {
     character = Char.of(code) else continue
-    if character is ' ' | '\t' | '\r' | '\n' { continue }
-    for cell in [Text("{character}"), Text(" {character}\r\n")] {
+    if invisible.has(character) { continue }
+    for cell in [Text("{character}"), Text(" \u{a0}{character}\u{feff}\r\n")] {
       fields = [
         Field.category("color", form_color),
         Field.grade("size", form_size, [cell, "large"]),

@@ -5,8 +5,9 @@ import likeness { Condition, Failure, Field, Order, Scale, SearchError, SearchRe
 // There are few values of each kind, so that records often agree.
 type Word = a | b | c | d
 
-// A loose field reads the last three as a, b and nothing.
+// The first is blank on any field. A loose field reads the last three as a, b and nothing.
 table Label | text: Str {
+  unseen    | "\u{a0}\u{200b}"
   a         | "a"
   b         | "b"
   c         | "c"
@@ -50,11 +51,12 @@ fn Setup.scale(self) -> Scale<Item> {
   likeness.fit(fields, @reference, F64(@min_percent) / 100.0)
 }
 
-fn Label.loosely(self) -> Label? {
+fn Label.read(self, is_loose: Bool) -> Label? {
   match self {
-    :capital_a => :a
-    :padded_b => :b
-    :dash => none
+    :unseen => none
+    :capital_a if is_loose => :a
+    :padded_b if is_loose => :b
+    :dash if is_loose => none
     else => self
   }
 }
@@ -62,9 +64,9 @@ fn Label.loosely(self) -> Label? {
 // The item as its fields read it.
 fn Setup.read(self, given: Item) -> Item {
   var item = copy given
-  if @is_color_loose and given.color is some(label) { item.color = label.loosely() }
-  if @are_tags_loose and given.tags is some(labels) and not labels.is_empty() {
-    left = labels.filter_map(label => label.loosely())
+  if given.color is some(label) { item.color = label.read(@is_color_loose) }
+  if given.tags is some(labels) and not labels.is_empty() {
+    left = labels.filter_map(label => label.read(@are_tags_loose))
     item.tags = if left.is_empty() { none } else { left }
   }
 
