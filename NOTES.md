@@ -4,9 +4,9 @@
 None.
 
 ## Rules that must always hold
-1. A missing value never counts as agreement, and nor does a blank cell: a text of nothing but
-   spaces, tabs, carriage returns and line feeds. On a loose field, nor does a text that has only
-   those and ASCII punctuation, such as "-" or "?", since it reads as empty.
+1. A missing value never counts as agreement, on any field, and nor does a blank cell: a text of only
+   invisible characters, which README.md lists. On a loose field, nor does a text that has only
+   those and ASCII punctuation, such as "-" or "?".
 2. A pair with too little in common is reported as incomparable, and never gets a score, bounds
    or a rank.
 3. Changing a numeric field's units doesn't change a score beyond rounding. Where its span is

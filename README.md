@@ -76,9 +76,12 @@ Each field that both records have gets a similarity from 0 to 1.
 - **A missing value** is `none`, a blank text for a category or a grade, or for a set a list of
   one or more blank texts and nothing else, as splitting a blank cell gives. Its field is left out
   of the mean, and its part's `finding` says which record lacks it.
-- **A blank text** is empty, or has nothing but spaces, tabs, carriage returns and line feeds. Any
-  other text is compared exactly as given, with nothing trimmed, unless its field is
-  [loose](#loose-fields).
+- **A blank text** is empty, or has only invisible characters. Any other text is compared exactly as
+  given, with nothing trimmed, unless its field is [loose](#loose-fields). The invisible ones are:
+  - the controls, U+0000 to U+001F and U+007F to U+009F, which include tabs and line endings;
+  - the white space U+0020, U+00A0, U+1680, U+2000 to U+200A, U+2028, U+2029, U+202F, U+205F and
+    U+3000;
+  - the zero-width U+200B to U+200F, and U+FEFF.
 - **The coverage** is the share of the total weight that was compared. If it's 0 or under
   `min_coverage`, the pair is incomparable.
 - **The least and the most** are what the pair would score if every field that wasn't compared had a

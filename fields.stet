@@ -36,9 +36,10 @@ pub fn Field.number(
 }
 
 // A label that's either the same or different, such as a color. A blank text is missing, which is
-// one of nothing but spaces, tabs, carriage returns and line feeds. No other text is trimmed.
+// one of only invisible characters: the controls, white space and zero-width ones that README.md
+// lists. No other text is trimmed.
 //
-// A loose field reads A to Z as a to z, and drops those four characters and ASCII punctuation
+// A loose field reads A to Z as a to z, and drops spaces, tabs, line endings and ASCII punctuation
 // wherever they stand. So "Semi-detached" is "semi detached", but "C++" is also "C#", and a text
 // with nothing left, such as "-", is missing.
 pub fn Field.category(

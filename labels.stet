@@ -18,11 +18,24 @@ pub fn Labels.of(take labels: List<Text>) -> Labels {
   Labels { sorted: labels }
 }
 
-// Str.is_blank would take in more, such as a no-break space.
+// Str.is_blank would leave out the controls and the zero-width characters.
 pub fn is_blank(text: Str) -> Bool {
   claim result == says_nothing(text)
 
-  text.bytes.all(byte => byte is ' ' | '\t' | '\r' | '\n')
+  prove text.char_list().map(character => Int(character)) == utf8_chars(text)
+  text.chars.all(character => is_invisible(character))
+}
+
+pub fn is_invisible(character: Char) -> Bool {
+  claim result == shows_nothing(Int(character))
+
+  match character {
+    '\u{0}'..=' ' => true
+    '!'..='~' => false
+    '\u{7f}'..='\u{a0}' | '\u{1680}' | '\u{2000}'..='\u{200f}' | '\u{2028}' | '\u{2029}' => true
+    '\u{202f}' | '\u{205f}' | '\u{3000}' | '\u{feff}' => true
+    else => false
+  }
 }
 
 // Of the labels that either set has, the share that both have. Two empty sets are the same.
