@@ -29,10 +29,28 @@ test "digits, accents and other scripts still count, but a code's punctuation do
     ("Café", "cafe", 0.0),
     ("東京", "東京.", 1.0),
     ("東京", "大阪", 0.0),
-    ("en-suite", "en\u{2013}suite", 0.0),
   )
 
   expect category().compare(a, b).score == score and category().compare(b, a).score == score
+}
+
+test "a pasted label matches a typed one, but no other character is dropped" {
+  (a, b, score) = each(
+    ("Farmer's", "Farmer\u{2019}s", 1.0),
+    ("semi detached", "semi\u{a0}detached", 1.0),
+    ("en-suite", "en\u{2013}suite", 1.0),
+    ("flat", "\u{feff}\u{201c}Flat\u{201d}", 1.0),
+    ("N/A", "N/A", 1.0),
+    ("Café", "Cafe\u{301}", 0.0),
+    ("5", "5\u{2030}", 0.0),
+  )
+
+  expect category().compare(a, b).score == score and category().compare(b, a).score == score
+}
+
+test "a long dash is missing, as a hyphen is" {
+  comparison = category().compare("\u{2014}", "\u{2014}")
+  expect comparison.score is none and comparison.parts[0].finding == :missing(:both)
 }
 
 test "a text that reads as empty is missing, and doesn't agree with another" {
@@ -90,6 +108,12 @@ test "a label that reads as empty is blank, so a set of only those is missing an
   expect set().compare([], []).score == 1.0
 }
 
+test "in a loose set, pasted labels are read as typed ones" {
+  expect set().compare(["\u{2026}", "\u{2013}"], ["\u{2026}", "\u{2013}"]).score is none
+  pasted: List<Text> = ["En\u{2013}suite", "en\u{a0}suite", "\u{2022}"]
+  expect set().compare(["en-suite", "garden"], pasted).score == 0.5
+}
+
 data House { style: Text?, features: List<Text> }
 
 fn style(house: House) -> Text? { house.style }
@@ -122,6 +146,22 @@ test "a search and its conditions go by the loose reading" {
     Rejected { position: 1, failures: [Failure { condition: 1, reason: :unmet }] },
     Rejected { position: 2, failures: [Failure { condition: 0, reason: :unmet }] },
     Rejected { position: 3, failures: [Failure { condition: 0, reason: :missing }] },
+  ]
+}
+
+fn as_style(row: (Text, Text)) -> Text? { row.0 }
+fn as_heating(row: (Text, Text)) -> Text? { row.1 }
+
+test "a search matches a pasted label, and tells a pasted gap from another label" {
+  fields = [Field.category("style", as_style, loose: true), Field.category("heating", as_heating)]
+  styles: List<Text> = ["End\u{2013}terrace", "\u{2014}", "\u{a0}", "Mid terrace"]
+  rows = styles.map(given => (given, Text("gas")))
+  result = likeness.fit(fields, []).search(("End terrace", "gas"), rows, [:alike("style", 1.0)])
+  expect result.matches.map(found => (found.position, found.score)) == [(0, 1.0)]
+  expect result.rejected == [
+    Rejected { position: 1, failures: [Failure { condition: 0, reason: :missing }] },
+    Rejected { position: 2, failures: [Failure { condition: 0, reason: :missing }] },
+    Rejected { position: 3, failures: [Failure { condition: 0, reason: :unmet }] },
   ]
 }
 
