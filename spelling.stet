@@ -1,5 +1,7 @@
 // How a loose field reads a text, so that labels agree however they were typed.
 
+import ./labels { says_nothing, shows_nothing }
+
 const ignored = ascii_set(" \t\r\n!\"#$%&'()*+,-./:;<=>?@[\\]^_`\{|}~")
 
 // Reads A to Z as a to z, and drops spaces, tabs, carriage returns, line feeds and ASCII
@@ -25,67 +27,83 @@ pub fn loosen_all(take texts: List<Text>) -> List<Text> {
 pub spec fn reading_of(text: Str) -> Text {
   opaque
 
-  claim result.bytes == read_bytes(text.bytes)
+  claim utf8_chars(result) == read_codes(utf8_chars(text))
 
-  stays_utf8(text.bytes)
   read_bytes(text.bytes)
 }
 
-spec fn read_bytes(bytes: [u8]) -> [u8] {
-  bytes.filter(byte => not is_dropped(byte)).map(byte => small_letter(byte))
+spec fn read_codes(codes: [Int]) -> [Int] {
+  codes.filter(code => not is_dropped(code)).map(code => small_letter(code))
 }
 
-// The bytes of a longer character are all over 127, so none of them is dropped or changed.
-proof fn stays_utf8(bytes: [u8]) {
-  require is_utf8(bytes)
-  claim is_utf8(read_bytes(bytes))
+// This shows that some text has those code points.
+spec fn read_bytes(bytes: [u8]) -> [u8] {
+  claim result.size <= bytes.size and is_utf8(result)
+  claim utf8_chars(result) == read_codes(utf8_chars(bytes))
 
-  if bytes.size == 0 { return }
-  utf8_rest(bytes)
-  width = utf8_width(bytes[0])
-  (first, rest) = (bytes[..width], bytes[width..])
-  stays_utf8(rest)
-  prove if bytes[0] >= 128 { read_bytes(first) == first }
-  utf8_join(read_bytes(first), read_bytes(rest))
+  if bytes.size == 0 or not utf8_whole(bytes, 0) { return [] }
+  code = utf8_point(bytes, 0)
+  rest = read_bytes(bytes[utf8_width(bytes[0])..])
+  if is_dropped(code) { return rest }
+  first = utf8_of(small_letter(code))
+  utf8_one(small_letter(code))
+  utf8_join(first, rest)
+  utf8_chars_join(first, rest)
+  first + rest
 }
 
 pub spec fn readings_of(texts: [Text]) -> [Text] { texts.map(text => reading_of(text)) }
 
-// Punctuation is the visible ASCII characters that are neither letters nor digits.
-spec fn is_dropped(byte: u8) -> Bool {
-  byte is ' ' | '\t' | '\r' | '\n'
-    or '!' <= byte <= '~' and not ('0' <= byte <= '9' or 'A' <= byte <= 'Z' or 'a' <= byte <= 'z')
+// ASCII punctuation is the visible ASCII characters that are neither letters nor digits.
+spec fn is_dropped(code: Int) -> Bool {
+  shows_nothing(code)
+    or 0x2010 <= code <= 0x2027
+    or '!' <= code <= '~' and not ('0' <= code <= '9' or 'A' <= code <= 'Z' or 'a' <= code <= 'z')
 }
 
-spec fn small_letter(byte: u8) -> u8 {
-  if 'A' <= byte <= 'Z' { byte + 32 } else { byte }
+spec fn small_letter(code: Int) -> Int {
+  if 'A' <= code <= 'Z' { code + 32 } else { code }
 }
 
 // The claims on comparisons and searches see a loose field's text only through its reading, so
 // these two are why retyping a label is harmless.
 pub proof fn case_changes_no_reading(a: Str, b: Str) {
-  require a.size == b.size
-  require every at in 0..a.size {
-    a[at] == b[at] or a[at].is_letter() and b[at].is_letter() and (Int(a[at]) - b[at]).abs() == 32
+  spec xs = utf8_chars(a)
+  spec ys = utf8_chars(b)
+
+  require xs.size == ys.size
+  require every at, x in xs {
+    x == ys[at] or 'A' <= min(x, ys[at]) <= 'Z' and (x - ys[at]).abs() == 32
   }
 
   claim reading_of(a) == reading_of(b)
 
-  same_letters_read_the_same(a.bytes, b.bytes)
+  same_letters_read_the_same(xs, ys)
+  utf8_back(reading_of(a), reading_of(b))
 }
 
-pub proof fn marks_change_no_reading(plain: Str, marked: Str, at: Size, marks: [u8]) {
-  require at <= plain.size, marked.bytes == plain.bytes[..at] + marks + plain.bytes[at..]
-  require every mark in marks { is_dropped(mark) }
+pub proof fn marks_change_no_reading(plain: Str, marked: Str, at: Size, marks: Str) {
+  require plain.is_boundary(at), marked.bytes == plain.bytes[..at] + marks.bytes + plain.bytes[at..]
+  require every mark in utf8_chars(marks) { is_dropped(mark) }
   claim reading_of(marked) == reading_of(plain)
 
-  prove plain.bytes == plain.bytes[..at] + plain.bytes[at..]
+  (before, after) = (plain.bytes[..at], plain.bytes[at..])
+  utf8_chars_cut(plain, at)
+  utf8_chars_join(marks, after)
+  utf8_chars_join(before, marks.bytes + after)
+  utf8_back(reading_of(marked), reading_of(plain))
 }
 
-proof fn same_letters_read_the_same(a: [u8], b: [u8]) {
+// A text of only invisible characters is blank on a loose field too.
+pub proof fn blank_reads_as_blank(text: Str) {
+  require says_nothing(text)
+  claim says_nothing(reading_of(text))
+}
+
+proof fn same_letters_read_the_same(a: [Int], b: [Int]) {
   require a.size == b.size
   require every at in 0..a.size { small_letter(a[at]) == small_letter(b[at]) }
-  claim read_bytes(a) == read_bytes(b)
+  claim read_codes(a) == read_codes(b)
 
   if a.size > 0 { same_letters_read_the_same(a[..a.size - 1], b[..b.size - 1]) }
 }

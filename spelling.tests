@@ -1,21 +1,20 @@
+import ./tests/characters { dropped }
+
 expect loosen("") == ""
 expect loosen(" Semi-\tDetached.\r\n") == "semidetached"
 
-// This includes the form feed, the no-break space and the rest of Unicode's spaces and punctuation.
-test "only A to Z are changed, and only the four spaces and ASCII punctuation are dropped" {
-  var dropped = 0
+test "only A to Z are changed, and only the listed characters are dropped" {
+  // A character has to be read the same way in plain ASCII as in any other text.
+  last = each('y', 'é')
   for code in u32(0)..=0x10FFFF {
     character = Char.of(code) else continue
-    reading = loosen("X{character}y")
+    reading = loosen("X{character}{last}")
     if character is 'A'..='Z' {
-      expect reading == "x{Char(u8(code + 32))}y"
-    } else if character is '\t' | '\r' | '\n' | ' '..='/' | ':'..='@' | '['..='`' | '{'..='~' {
-      expect reading == "xy"
-      dropped += 1
+      expect reading == "x{Char(u8(code + 32))}{last}"
+    } else if dropped.has(character) {
+      expect reading == "x{last}"
     } else {
-      expect reading == "x{character}y"
+      expect reading == "x{character}{last}"
     }
   }
-
-  expect dropped == 4 + 32
 }

@@ -20,4 +20,10 @@ const zero_width = characters_in([(0x200B, 0x200F), (0xFEFF, 0xFEFF)])
 
 pub const invisible: List<Char> = controls + white_space + zero_width
 
+const punctuation = "!\"#$%&'()*+,-./:;<=>?@[\\]^_`\{|}~".char_list()
+
+// What a loose field drops.
+pub const dropped: List<Char> = invisible + punctuation + characters_in([(0x2010, 0x2027)])
+
 expect Set.of(invisible).size == 90
+expect Set.of(dropped).size == 90 + 32 + 24

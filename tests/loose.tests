@@ -3,6 +3,8 @@ import random
 
 import likeness { BadValue, Condition, Failure, Field, Rejected, Scale, SearchError }
 
+import ./characters { dropped }
+
 fn as_label(label: Text) -> Text? { label }
 
 fn category(loose: Bool = true) -> Scale<Text> {
@@ -186,15 +188,19 @@ test "to a condition, what reads as empty is missing too" {
   expect house_scale().search(padded, [wanted], conditions).matches.size == 1
 }
 
-const marks = " \t\r\n!\"#$%&'()*+,-./:;<=>?@[\\]^_`\{|}~"
+fn marks(edit rng: random.Rng) -> Text {
+  var text = ""
+  while rng.chance(0.3) { text.push_char(dropped[rng.below(dropped.size)]) }
+  text
+}
 
-// Changes the case of some of the letters A to Z, and puts marks after some of the characters.
+// Changes the case of some of the letters A to Z, and puts in characters that are dropped.
 fn retyped(text: Str, edit rng: random.Rng) -> Text {
-  var typed = ""
+  var typed = marks(edit rng)
   for character in text.chars {
     letter = Text("{character}")
     typed.add(if rng.chance(0.5) { letter.upper_ascii() } else { letter.lower_ascii() })
-    while rng.chance(0.3) { typed.push_char(Char(marks[rng.below(marks.size)])) }
+    typed.add(marks(edit rng))
   }
 
   typed

@@ -5,7 +5,8 @@ import likeness { Condition, Failure, Field, Order, Scale, SearchError, SearchRe
 // There are few values of each kind, so that records often agree.
 type Word = a | b | c | d
 
-// The first is blank on any field. A loose field reads the last three as a, b and nothing.
+// The first is blank on any field. A loose field reads the last five as a, b, c, nothing and
+// nothing.
 table Label | text: Str {
   unseen    | "\u{a0}\u{200b}"
   a         | "a"
@@ -14,7 +15,9 @@ table Label | text: Str {
   d         | "d"
   capital_a | "A"
   padded_b  | " b."
+  pasted_c  | "\u{feff}\u{201c}C\u{201d}"
   dash      | "-"
+  long_dash | "\u{2014}"
 }
 
 data Item { size: i8?, color: Label?, grade: Word?, hour: i8?, tags: List<Label>? }
@@ -56,7 +59,8 @@ fn Label.read(self, is_loose: Bool) -> Label? {
     :unseen => none
     :capital_a if is_loose => :a
     :padded_b if is_loose => :b
-    :dash if is_loose => none
+    :pasted_c if is_loose => :c
+    :dash | :long_dash if is_loose => none
     else => self
   }
 }
