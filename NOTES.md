@@ -6,7 +6,7 @@ None.
 ## Rules that must always hold
 1. A missing value never counts as agreement, on any field, and nor does a blank cell: a text of only
    invisible characters, which README.md lists. On a loose field, nor does a text that has only
-   those and ASCII punctuation, such as "-" or "?".
+   the characters that the field drops, such as "-", "?" or "—".
 2. A pair with too little in common is reported as incomparable, and never gets a score, bounds
    or a rank.
 3. Changing a numeric field's units doesn't change a score beyond rounding. Where its span is
@@ -26,8 +26,9 @@ None.
    most, up to rounding.
 10. In the cautious order, on the same scale, erasing one of a candidate's values never moves it up
     or gets it in.
-11. On a loose field, changing the case of a text's letters A to Z, or putting spaces or ASCII
-    punctuation between its letters, changes no result.
+11. On a loose field, changing the case of a text's letters A to Z, or putting any of the dropped
+    characters anywhere in it, changes no result. They're the invisible characters, ASCII
+    punctuation and U+2010 to U+2027.
 12. A program that imports the package can be released, whatever its record type and whichever calls
     it makes, and its release gives the answers that its ordinary build gives.
 

@@ -213,15 +213,19 @@ features 0.5
 ```
 A loose field reads each text, in the target and in the candidates, with two changes:
 - The letters A to Z are read as a to z.
-- Spaces, tabs, carriage returns, line feeds and ASCII punctuation are dropped, wherever they stand.
-  That punctuation is the 32 visible ASCII characters that are neither letters nor digits.
+- These characters are dropped, wherever they stand:
+  - every [invisible character](#how-a-pair-is-scored);
+  - ASCII punctuation, which is the 32 visible ASCII characters that are neither letters nor digits;
+  - the 24 characters from U+2010 to U+2027, which include the dashes, curly quotes, bullets and the
+    ellipsis.
 
-Every other character is kept, so "Café" is neither "cafe" nor "CAFÉ". Comparisons, rankings,
-searches and conditions all go by this reading, and in a set, labels that read the same are one
-label. Grades and field names are always exact.
+So "Farmer's" matches "Farmer’s", and "en-suite" matches "en–suite". Every other character is kept,
+so "Café" is neither "cafe" nor "CAFÉ". Comparisons, rankings, searches and conditions all go by this
+reading, and in a set, labels that read the same are one label. Grades and field names are always
+exact.
 
-A text with nothing left, such as "-" or "?", is blank. So it's a missing category, it's no label in
-a set, and a set of only such texts is missing.
+A text with nothing left, such as "-", "—" or "?", is blank. So it's a missing category, it's no
+label in a set, and a set of only such texts is missing.
 
 **Keep codes in a field that isn't loose.** In a loose one, "C++" and "C#" become the same, and so
 do "1.5" and "15".
@@ -268,8 +272,8 @@ have to stay the same as the reference changes.
   and otherwise it's no earlier in the order. It can gain if you fit the scale again without those
   values, or if you only take labels out of a set.
 - **Loose fields.** Each text is read with just the two changes above, and the other rules here hold
-  of that reading, including what's missing. Changing the case of A to Z, or putting spaces or ASCII
-  punctuation anywhere in a text, doesn't change its reading.
+  of that reading, including what's missing. Changing the case of A to Z, or putting any of the
+  dropped characters anywhere in a text, doesn't change its reading. A blank text stays blank.
 - **Cyclic values.** December is as near to January as February is, and likewise for any period.
   Adding whole turns to a value changes no similarity.
 - **Stated spans.** Whatever the reference is, the scale reports the span that was stated, and the

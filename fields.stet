@@ -39,9 +39,9 @@ pub fn Field.number(
 // one of only invisible characters: the controls, white space and zero-width ones that README.md
 // lists. No other text is trimmed.
 //
-// A loose field reads A to Z as a to z, and drops spaces, tabs, line endings and ASCII punctuation
-// wherever they stand. So "Semi-detached" is "semi detached", but "C++" is also "C#", and a text
-// with nothing left, such as "-", is missing.
+// A loose field reads A to Z as a to z. It drops the invisible characters, ASCII punctuation and
+// U+2010 to U+2027, such as long dashes and curly quotes, wherever they stand. So "Semi-detached"
+// is "semi detached", but "C++" is also "C#", and a text with nothing left, as "-" has, is missing.
 pub fn Field.category(
   take name: Text,
   take extract: fn(R) -> Text?,

@@ -1,19 +1,73 @@
-// How a loose field reads a text, so that labels agree however they were typed.
+// How a loose field reads a text, so that labels agree however they were typed or pasted.
 
-import ./labels { says_nothing, shows_nothing }
+import ./labels { is_invisible, says_nothing, shows_nothing }
 
-const ignored = ascii_set(" \t\r\n!\"#$%&'()*+,-./:;<=>?@[\\]^_`\{|}~")
+const alphanumeric = ascii_set_where(byte => byte is '0'..='9' | 'A'..='Z' | 'a'..='z')
 
-// Reads A to Z as a to z, and drops spaces, tabs, carriage returns, line feeds and ASCII
-// punctuation. Every other character is kept.
+// Reads A to Z as a to z, and drops the invisible characters, ASCII punctuation and U+2010 to
+// U+2027. Every other character is kept.
 pub fn loosen(take text: Text) -> Text {
   claim result == reading_of(old text)
   claim never panics
 
+  reading = if text.bytes.is_ascii() { loosen_ascii(text) } else { loosen_characters(text) }
+  proof utf8_back(reading, reading_of(old text))
+  reading
+}
+
+fn loosen_characters(text: Str) -> Text {
+  claim utf8_chars(result) == read_codes(utf8_chars(text))
+
+  var reading = ""
+  reading.reserve(text.size)
+  for character in text.chars {
+    invariant utf8_chars(reading) + read_codes(utf8_chars(_rest)) == read_codes(utf8_chars(text))
+
+    if not is_ignored(character) {
+      proof utf8_push(reading, Int(character.lower_ascii()))
+      reading.push_char(character.lower_ascii())
+    }
+  }
+
+  reading
+}
+
+fn is_ignored(character: Char) -> Bool {
+  claim result == is_dropped(Int(character))
+
+  is_invisible(character)
+    or character is '!'..='/' | ':'..='@' | '['..='`' | '{'..='~' | '\u{2010}'..='\u{2027}'
+}
+
+// This works in place, which is faster. Of ASCII, only the letters and digits are kept.
+fn loosen_ascii(take text: Text) -> Text {
+  proved require every byte in text.bytes { byte < 128 }
+  claim utf8_chars(result) == read_codes(utf8_chars(old text))
+
   var bytes = text.into_bytes()
-  bytes.retain(byte => not ignored.has(byte))
+  proof ascii_reads_by_byte(bytes)
+  bytes.retain(byte => alphanumeric.has(byte))
   for edit byte in bytes { byte = byte.lower_ascii() }
-  bytes.into_text() else panic("dropping or changing ASCII characters leaves valid UTF-8")
+  proof ascii_codes(bytes)
+  bytes.into_text() else panic("ASCII is valid UTF-8")
+}
+
+proof fn ascii_codes(bytes: [u8]) {
+  require every byte in bytes { byte < 128 }
+  claim utf8_chars(bytes) == bytes.map(byte => Int(byte))
+
+  if bytes.size > 0 { ascii_codes(bytes[1..]) }
+}
+
+proof fn ascii_reads_by_byte(bytes: [u8]) {
+  require every byte in bytes { byte < 128 }
+  claim read_codes(utf8_chars(bytes))
+    == bytes
+      .filter(byte => alphanumeric.has(byte))
+      .map(byte => byte.lower_ascii())
+      .map(byte => Int(byte))
+
+  if bytes.size > 0 { ascii_reads_by_byte(bytes[1..]) }
 }
 
 pub fn loosen_all(take texts: List<Text>) -> List<Text> {
