@@ -114,6 +114,12 @@ by at most 1.8e-15 of their size. More noise than that in a field's usual value,
 almost nothing. A change of units can move noise across that line, and so change scores a lot. So
 state the span, or round computed numbers to the precision that they really have.
 
+**A placeholder such as "N/A" or "unknown" is an ordinary label,** so two of them agree, even on a
+loose field. Have your extracting function turn it into a missing value.
+
+**An accented letter isn't the same as that letter followed by a combining accent,** on any field.
+So "é" (U+00E9) differs from "e" and U+0301, though they look alike.
+
 Ranking reads every candidate. bench/main.stet picks the best 10 of a million five-field records in
 about 0.4 s, and a search of them with three conditions takes up to a quarter longer.
 
@@ -227,8 +233,8 @@ exact.
 A text with nothing left, such as "-", "—" or "?", is blank. So it's a missing category, it's no
 label in a set, and a set of only such texts is missing.
 
-**Keep codes in a field that isn't loose.** In a loose one, "C++" and "C#" become the same, and so
-do "1.5" and "15".
+**Keep codes and ratings in a field that isn't loose.** In a loose one, "C++" and "C#" become the
+same, and so do "1.5" and "15", "A+" and "A-", or "<5" and ">5". The price band "$$" is missing.
 
 ## Stating a span
 A number's span is fitted to the reference, unless you state it in the field's own units:
@@ -250,6 +256,9 @@ have to stay the same as the reference changes.
 - **Parts.** Each part of a comparison has its field's name and weight, and the similarity that the
   table above gives for the two records, from 0 to 1. A field is reported as missing exactly when a
   record lacks it, along with which one. A number that has no span gets no similarity.
+- **Blank texts.** A text is taken as blank exactly when it has only the invisible characters that
+  are listed above, or on a loose field when its reading does. A blank category or grade is missing,
+  and a blank is no label in a set.
 - **Scores.** A score is the weighted mean of the parts that were compared, and is from 0 to 1. Each
   contribution is its part's term of that mean. A missing field adds nothing, so a pair that agrees
   on nothing scores 0 if it has a score, however many gaps it has.

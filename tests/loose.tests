@@ -26,6 +26,8 @@ test "digits, accents and other scripts still count, but a code's punctuation do
     ("M8 x 40", "M8x45", 0.0),
     ("C++", "C#", 1.0),
     ("1.5", "15", 1.0),
+    ("A+", "A-", 1.0),
+    ("<5", ">5", 1.0),
     ("Café", "CAFé", 1.0),
     ("Café", "CAFÉ", 0.0),
     ("Café", "cafe", 0.0),
@@ -56,7 +58,7 @@ test "a long dash is missing, as a hyphen is" {
 }
 
 test "a text that reads as empty is missing, and doesn't agree with another" {
-  gap = Text(each("", " ", "-", "?", " ... \r\n"))
+  gap = Text(each("", " ", "-", "?", "$$", " ... \r\n"))
   expect category().compare(gap, "--").parts[0].finding == :missing(:both)
   expect category().compare(gap, "flat").parts[0].finding == :missing(:target)
   expect category().compare("flat", gap).parts[0].finding == :missing(:other)
