@@ -22,6 +22,7 @@ pub fn Labels.of(take labels: List<Text>) -> Labels {
 pub fn is_blank(text: Str) -> Bool {
   claim result == says_nothing(text)
 
+  // The claim is about code points, and the loop is over Chars.
   prove text.char_list().map(character => Int(character)) == utf8_chars(text)
   text.chars.all(character => is_invisible(character))
 }
