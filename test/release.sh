@@ -117,6 +117,9 @@ fn of_tree(record: Tree) -> Int {
   if record is :branch(trees) { 1 + trees.sum(tree => of_tree(tree)) } else { 0 }
 }
 
+// A claim of the program's own, whatever it's about, sets the prover to work on the whole release.
+claim every record: Int? { of_optional(record) == (record else 0) }
+
 fn main() {
   try_out<F64>([0.0, 1.0], of_float)
   try_out<Int?>([none, 1], of_optional)
