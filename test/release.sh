@@ -18,7 +18,7 @@ release() (
   cat > src/main.stet
   stet add "$package" vendor/likeness > /dev/null
   stet build
-  stet release
+  stet release > report 2>&1 || { cat report; exit 1; }
   tmp/main > printed
   test -s printed
   out/main | diff printed -
@@ -132,3 +132,8 @@ fn main() {
 }
 STET
 yes '1 0 [1, 0] [1]' | head -n 8 | diff - records/printed
+
+# The package has to leave that release nothing to prove, since a proof that's found for these types
+# may not be for others. So only the program's own claim is counted, and no long search is saved.
+grep -q '^Proved  *1 claim' records/report || { cat records/report; exit 1; }
+test ! -e records/proofs || { ls -R records/proofs; exit 1; }
