@@ -304,7 +304,8 @@ The proofs stop here:
   2^53 steps or more.
 - Formulas are proved as they're worked out in floating point, with no bound on the rounding.
 - Each rule is proved for a sample record type or two, and not for yours. Those on cyclic values and
-  stated spans are proved for a scale of one field.
+  stated spans are proved for a scale of one field. If a claim of yours rests on one, your release
+  proves it again, and may not manage to if one of your extracting functions can panic.
 - They say nothing of a call that panics. Three assumptions are checked at run time: that there are
   under 2^31 fields, that a field only compares values that it read itself, and that a condition that
   wasn't refused can be applied.

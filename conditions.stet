@@ -73,14 +73,17 @@ fn Scale.failures(
   require named.size == conditions.size, named.all(at => at < @fields.size)
   require values.size == @fields.size
   require reading.values.size == @fields.size, reading.terms.size == @fields.size
-  proved require every i, condition in conditions { @field_named(condition) == named[i] }
-  proved require @are_values_of(values, target) and @is_reading_of(reading, target, candidate)
-  claim @are_failures_of(result, conditions, target, candidate)
+  spec is_consistent = (every i, condition in conditions { @field_named(condition) == named[i] })
+    and @are_values_of(values, target)
+    and @is_reading_of(reading, target, candidate)
+  claim if is_consistent { @are_failures_of(result, conditions, target, candidate) }
 
   var failures = List<Failure>()
   for i, condition in conditions {
     // The list is right for the conditions so far.
-    invariant @are_failures_of(failures, conditions[..i], target, candidate)
+    invariant if is_consistent {
+      @are_failures_of(failures, conditions[..i], target, candidate)
+    }
 
     at = named[i]
     finding = reading.terms[at].finding

@@ -4,8 +4,11 @@
 
 pub module
 
-// A caller's release proves the guards in generic code again, for its own record type, and can
-// count only on short claims. So a size that a guard needs has a claim to itself.
+// A caller's release proves what generic code has to meet again, for its own record type and
+// functions, where a long proof may fail. So in generic code:
+// - a guard needs only short claims, such as one that's just a size;
+// - no call has a `proved require`, and a helper's claims say `if` instead;
+// - no value of a type that has claims is built.
 must only panic explicitly
 
 part conditions, erasing, fields, ranking, search

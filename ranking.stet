@@ -25,6 +25,16 @@ type Standing { position: Size, figure: F64, coverage: F64 }
   claim not @figure.is_nan()
   claim 0.0 <= @coverage <= 1.0
 
+// This is kept out of generic code, where a caller's release would prove the type's claims again.
+fn Standing.of(position: Size, tally: Tally, score: Similarity, order: Order) -> Standing {
+  figure = rounded(match order {
+    :by_score => score
+    :cautious => tally.least()
+  })
+
+  Standing { position, figure, coverage: tally.coverage() }
+}
+
 // Compares each candidate with the target. Of two scores that round to the same twelve decimal
 // places, the one with more coverage comes first, and then the earlier candidate. The scores are
 // reported unrounded. A limit keeps only that many matches, but every incomparable candidate is
@@ -110,64 +120,75 @@ fn Scale.best_matches(
   require values.size == @fields.size
   spec fates = @fates_of(target, candidates, query)
   spec order = query.order
-  proved require @are_values_of(values, target)
-  proved require are_at(standings, positions_with(:ranked, fates))
-  proved require every standing in standings {
-    @describes_standing(standing, target, candidates, order)
-  }
+  spec is_consistent = @are_values_of(values, target)
+    and are_at(old standings, positions_with(:ranked, fates))
+    and every standing in old standings { @describes_standing(standing, target, candidates, order) }
 
-  claim succeeds
+  claim if is_consistent { succeeds }
   claim if succeeds { result.size <= old standings.size }
-  claim if succeeds { @are_best_of(result, target, candidates, query) }
+  claim if is_consistent and succeeds { @are_best_of(result, target, candidates, query) }
 
   spec ranked = standings
-  prove every standing in ranked { fates[standing.position] == :ranked }
-  prove every position, fate in fates {
-    fate != :ranked or any standing in ranked { standing.position == position }
+  prove if is_consistent {
+    every standing in ranked { fates[standing.position] == :ranked }
+  }
+
+  prove if is_consistent {
+    every position, fate in fates {
+      fate != :ranked or any standing in ranked { standing.position == position }
+    }
   }
 
   keep_best(edit standings, query.limit else standings.size)
 
   // What keep_best says of the standings that it dropped is true of their candidates.
-  prove every standing in ranked {
-    (any kept in standings { kept.position == standing.position }) or every kept in standings {
-      comes_before(
-        kept.place(),
-        @place_for(standing.position, target, candidates[standing.position], order),
-      )
-    }
-  }
-
-  prove every position, candidate in candidates {
-    if fates[position] == :ranked {
-      (any kept in standings { kept.position == position }) or every kept in standings {
-        comes_before(kept.place(), @place_for(position, target, candidate, order))
+  prove if is_consistent {
+    every standing in ranked {
+      (any kept in standings { kept.position == standing.position }) or every kept in standings {
+        comes_before(
+          kept.place(),
+          @place_for(standing.position, target, candidates[standing.position], order),
+        )
       }
     }
   }
 
-  prove every kept in standings {
-    @describes_standing(kept, target, candidates, order) and fates[kept.position] == :ranked
+  prove if is_consistent {
+    every position, candidate in candidates {
+      if fates[position] == :ranked {
+        (any kept in standings { kept.position == position }) or every kept in standings {
+          comes_before(kept.place(), @place_for(position, target, candidate, order))
+        }
+      }
+    }
+  }
+
+  prove if is_consistent {
+    every kept in standings {
+      @describes_standing(kept, target, candidates, order) and fates[kept.position] == :ranked
+    }
   }
 
   // Reading the best again costs less than keeping the parts of every candidate.
   var matches = List<Match>()
   for at, standing in standings {
     invariant matches.size == at  // Every standing that was kept becomes a match.
-    invariant every done, found in matches {
-      identical(found.place(order), standings[done].place())
+    invariant if is_consistent {
+      every done, found in matches { identical(found.place(order), standings[done].place()) }
     }
 
-    invariant every found in matches { @describes_match(found, target, candidates) }
+    invariant if is_consistent {
+      every found in matches { @describes_match(found, target, candidates) }
+    }
 
     position = standing.position
 
     // A plain index would have a guard that needs the long claims above.
-    prove position < candidates.size  // So the panic below can't happen.
+    prove if is_consistent { position < candidates.size }  // So the panic below can't happen.
     candidate = candidates.get(position) else panic("a standing is that of a candidate")
     Comparison { score: known, coverage, parts } =
       @explain(@terms(values, candidate, :candidate(position)))
-    prove known is not none  // So the panic below can't happen.
+    prove if is_consistent { known is not none }  // So the panic below can't happen.
     score = known else panic("a candidate that had a score still has one")
     matches.push(Match { position, score, coverage, parts })
   }
@@ -176,22 +197,27 @@ fn Scale.best_matches(
 }
 
 fn keep_best(edit standings: List<Standing>, limit: Size) {
-  proved require is_by_position(standings)
+  spec was_by_position = is_by_position(old standings)
   claim standings.size == min(limit, old standings.size)
   claim every kept in standings {
     any standing in old standings { identical(standing, kept) }
   }
 
-  claim every j, later in standings {
-    every i in 0..j {
-      comes_before(standings[i].place(), later.place()) and standings[i].position != later.position
+  claim if was_by_position {
+    every j, later in standings {
+      every i in 0..j {
+        comes_before(standings[i].place(), later.place())
+          and standings[i].position != later.position
+      }
     }
   }
 
   // Nobody who was dropped beats anybody who was kept.
-  claim every standing in old standings {
-    (any kept in standings { identical(kept, standing) })
-      or every kept in standings { comes_before(kept.place(), standing.place()) }
+  claim if was_by_position {
+    every standing in old standings {
+      (any kept in standings { identical(kept, standing) })
+        or every kept in standings { comes_before(kept.place(), standing.place()) }
+    }
   }
 
   standings.sort_with(is_better)

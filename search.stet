@@ -156,10 +156,9 @@ fn Scale.sift(self, target: R, candidates: [R], query: Query) -> SearchResult fa
 
     @read(edit reading, values, candidate, :candidate(position), proof_only(target))
     tally = Tally.of(reading.terms)
-    coverage = tally.coverage()
     score = tally.score(@min_coverage) else {
       prove fates[position] == :incomparable
-      incomparable.push(Incomparable { position, coverage })
+      incomparable.push(Incomparable { position, coverage: tally.coverage() })
       continue
     }
 
@@ -172,19 +171,13 @@ fn Scale.sift(self, target: R, candidates: [R], query: Query) -> SearchResult fa
       continue
     }
 
-    figure = rounded(match query.order {
-      :by_score => score
-      :cautious => tally.least()
-    })
-
-    prove identical(figure, @place_for(position, target, candidate, query.order).figure)
-    if floor is some(lowest) and figure < lowest {
+    standing = Standing.of(position, tally, score, query.order)
+    prove identical(standing.place(), @place_for(position, target, candidate, query.order))
+    if floor is some(lowest) and standing.figure < lowest {
       prove fates[position] == :under_floor
       under_floor += 1
     } else {
       prove fates[position] == :ranked
-      standing = Standing { position, figure, coverage }
-      prove identical(standing.place(), @place_for(position, target, candidate, query.order))
       prove @describes_standing(standing, target, candidates, query.order)
       standings.push(standing)
     }
@@ -216,13 +209,14 @@ fn Scale.read(
   target: ProofOnly<R>,
 ) {
   require values.size == @fields.size, reading.values.size == @fields.size
-  proved require @are_values_of(values, target)
   claim fails == @has_bad_value(candidate)
   claim if succeeds {
     reading.values.size == @fields.size and reading.terms.size == @fields.size
   }
 
-  claim if succeeds { @is_reading_of(reading, target, candidate) }
+  claim if succeeds and @are_values_of(values, target) {
+    @is_reading_of(reading, target, candidate)
+  }
 
   reading.terms.clear()
   for at, field in @fields {

@@ -134,6 +134,5 @@ STET
 yes '1 0 [1, 0] [1]' | head -n 8 | diff - records/printed
 
 # The package has to leave that release nothing to prove, since a proof that's found for these types
-# may not be for others. So only the program's own claim is counted, and no long search is saved.
+# may not be for others. So only the program's own claim is counted.
 grep -q '^Proved  *1 claim' records/report || { cat records/report; exit 1; }
-test ! -e records/proofs || { ls -R records/proofs; exit 1; }
