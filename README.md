@@ -327,5 +327,6 @@ Most of these are tested on generated records, some against the plain model in t
   defaults.
 - What each failure holds and says.
 - That a program which adds the package can be released, and then prints what its ordinary build
-  does. test/release.sh tries the examples above, the demo, and every call on several record types.
+  does. slow/release.sh tries the examples above, the demo, and every call on several record types.
+  Run it by hand after a change to generic code, since `stet test --scripts` has only a quick check.
 - That a target with many labels doesn't slow the ranking or the search of small candidates.

@@ -1,7 +1,7 @@
 #!/bin/sh
 # Adds the package to new programs, as a user would, and releases each. The package's own checks
 # can't stand in for this, since a release proves generic code's guards again for the caller's
-# types. Most of the time goes on the first `stet add`, whose proofs are then cached.
+# types. Run it from the package's folder. Most of its time goes on the first `stet add`.
 set -eu
 
 package=$PWD
