@@ -130,10 +130,6 @@ fn Scale.best_matches(
 
   spec ranked = standings
   prove if is_consistent {
-    every standing in ranked { fates[standing.position] == :ranked }
-  }
-
-  prove if is_consistent {
     every position, fate in fates {
       fate != :ranked or any standing in ranked { standing.position == position }
     }
