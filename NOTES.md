@@ -6,7 +6,8 @@ None.
 ## Rules that must always hold
 1. A missing value never counts as agreement, on any field, and nor does a blank cell: a text of only
    invisible characters, which README.md lists. On a loose field, nor does a text that has only
-   the characters that the field drops, such as "-", "?" or "—".
+   the characters that the field drops, such as "-", "?" or "—". A candidate that lacks a field
+   fails every condition on it.
 2. A pair with too little in common is reported as incomparable, and never gets a score, bounds
    or a rank.
 3. Changing a numeric field's units doesn't change a score beyond rounding. Where its span is
@@ -20,44 +21,31 @@ None.
 7. A ranking goes by the score rounded to twelve decimal places, then by coverage, and then by
    position. It leaves out nobody who comes before a record that it shows. A search does the same
    among the candidates that it lets through, going by the least if its order is cautious.
-8. A search accounts for every candidate exactly once, and every match meets every condition. A
-   candidate that lacks a field fails every condition on it.
+8. A search accounts for every candidate exactly once, and every match meets every condition.
 9. On the same scale, however a pair's gaps are filled in, its score stays between its least and its
    most, up to rounding.
 10. In the cautious order, on the same scale, erasing one of a candidate's values never moves it up
     or gets it in.
-11. On a loose field, changing the case of a text's letters A to Z, or putting any of the dropped
-    characters anywhere in it, changes no result. They're the invisible characters, ASCII
-    punctuation and U+2010 to U+2027.
+11. On a loose field, changing the case of a text's letters A to Z, or putting any of the characters
+    that the field drops anywhere in it, changes no result.
 12. A program that imports the package can be released, whatever its record type and whichever calls
     it makes, and its release gives the answers that its ordinary build gives.
 
 ## Other rules
-- Too little in common is less than half of the total weight, unless the caller chooses another share.
-- Two sets that are known to be empty agree. A caller says "unknown" with `none`, so one who splits a
-  blank cell with `words()`, and gets an empty list, has to return `none` for it.
-- "A few" extreme numbers is up to the square root of the number of reference values, and up to a
-  quarter of them, so none of three and 10 of 100. More can be taken as the field's real variation.
-- In the order by score, a gap doesn't cost a record its place: a thin record with a higher score
-  comes before a fuller one.
 - A field of weight 0 is shown in results, but counts toward neither the score nor the coverage.
 - An incomparable pair shows each field's similarity, but all its contributions are 0.
-- A set ignores order, repeats, and blank labels that are beside real ones. In a loose set, a label
-  that reads as empty is blank, so a list of just "-" is missing, and not known to be empty.
-- A caller can state a number's span, but not its precision.
-- Where a span is fitted to a reference that never varies, numbers that differ only by rounding, such
-  as 0.3 and 0.1 + 0.2, match.
-- A ranking rounds as `round_to(12)` does, so a score within a last bit of a halfway point may go
-  up where its exact digits would go down.
+- A set ignores order and repeats. An empty list is a set that's known to be empty, which every set
+  includes. So a caller who splits a blank cell with `words()`, and gets one, has to return `none`.
+- A period is at least 2.
 - Fitting reads only the numeric fields, so an unknown grade is refused when its record is compared.
-- One bad value fails a whole ranking or search, even in a candidate that a condition, the floor or
-  the limit would have left out. Only a skipped candidate isn't read.
+- Two numbers differ only by rounding if they're within 8 × 2^-52 of their size, as 0.3 and
+  0.1 + 0.2 are. That's the exact allowance in fitting and in `:within`, and such numbers match
+  where a span is fitted to a reference that never varies.
+- An amount for a grade or a cycle may have a fraction, so within 1.5 allows one step. Steps get no
+  allowance for rounding.
+- Rounding to twelve places is as `round_to(12)` does it, so a score within a last bit of a halfway
+  point may go up where its exact digits would go down. A level or a floor has to be from 0 to 1
+  before it's rounded, so 1.0000000000001 is refused.
 - A search with several faults reports one. It checks the conditions in order, then the floor and
   the positions to skip, before it reads any candidate.
-- A level or a floor has to be from 0 to 1 before it's rounded, so 1.0000000000001 is refused.
-- An amount for a grade or a cycle may have a fraction, so within 1.5 allows one step. Steps get no
-  allowance for rounding. A number's allowance is exactly fitting's, 8 × 2^-52, or about 1.8e-15.
 - A condition that's given twice is listed twice for a candidate that fails it.
-- Every set includes a target's set that's known to be empty, but a missing set doesn't.
-- Fields need different names. A grade field needs at least two grades, with none blank or repeated,
-  and a period is at least 2.
