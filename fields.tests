@@ -1,11 +1,5 @@
-// In these tests a record is just its one value.
-fn as_number(value: F64?) -> F64? { value }
-fn as_label(value: Text?) -> Text? { value }
-fn as_step(value: Int?) -> Int? { value }
-fn as_labels(value: List<Text>?) -> List<Text>? { value }
-
-fn number_scale(reference: [F64?], span: Span? = none) -> Scale<F64?> {
-  fit([Field.number("size", as_number, span: span)], reference)
+import ./tests/scales {
+  as_number, category_scale, cycle_scale, grade_scale, number_scale, set_scale,
 }
 
 fn Scale.scores(self, a: R, b: R, expected: F64) -> Bool {
@@ -151,10 +145,6 @@ test "a stated span gives the same score with any reference, in any units" (
   expect score is some(converted) and converted.is_near(expected, 1e-11)
 }
 
-fn grade_scale(grades: List<Text> = ["F", "D", "C", "B", "A"]) -> Scale<Text?> {
-  fit([Field.grade("mark", as_label, grades)], [])
-}
-
 test "grades are evenly spaced, in the order that they were declared" {
   scale = grade_scale()
   scores = ["A", "B", "C", "D", "F"].map(grade => scale.compare("B", grade).score else -1.0)
@@ -210,11 +200,11 @@ test "labels agree only if they're exactly the same" {
     ("red", "red\r"),
   )
 
-  categories = fit([Field.category("color", as_label)], [])
+  categories = category_scale()
   expect categories.compare(a, b).score == 0.0 and categories.compare(b, a).score == 0.0
   expect categories.compare(a, a).score == 1.0 and categories.compare(b, b).score == 1.0
 
-  sets = fit([Field.set("tags", as_labels)], [])
+  sets = set_scale()
   expect sets.compare([a], [b]).score == 0.0 and sets.compare([a, b], [b]).score == 0.5
 
   expect grade_scale([a, b]).compare(a, b).score == 0.0
@@ -222,13 +212,13 @@ test "labels agree only if they're exactly the same" {
 }
 
 test "December is as near to January as February is" {
-  scale = fit([Field.cycle("month", as_step, period: 12)], [])
+  scale = cycle_scale(12)
   expect scale.compare(1, 12).score == 5.0 / 6.0 and scale.compare(1, 2).score == 5.0 / 6.0
   expect scale.compare(1, 7).score == 0.0
 }
 
 test "a set that's known to be empty isn't a missing one" {
-  scale = fit([Field.set("tags", as_labels)], [])
+  scale = set_scale()
   nothing = List<Text>()
   expect scale.compare(["a", "b"], ["b"]).score == 0.5
   expect scale.compare(nothing, nothing).score == 1.0

@@ -1,3 +1,5 @@
+import ./tests/scales { set_scale }
+
 data Bolt { length: F64? = none, metal: Text? = none }
 
 fn length(bolt: Bolt) -> F64? { bolt.length }
@@ -133,13 +135,11 @@ test "a bad target is named as the target, even with no candidates" {
   expect bolt_scale().rank(Bolt { length: F64.nan() }, []) fails BadValue { origin: :target, .. }
 }
 
-fn as_words(words: List<Text>) -> List<Text>? { words }
-
 test "a target with many labels isn't read through for each candidate" {
   count = 200_000
   target = List.filled_by(count - 1, at => "word {at}") + ["zebra"]
-  candidates: List<List<Text>> = List.filled(count, ["zebra"])
-  ranking = fit([Field.set("words", as_words)], []).rank(target, candidates, limit: 1)
+  candidates: List<List<Text>?> = List.filled(count, ["zebra"])
+  ranking = set_scale().rank(target, candidates, limit: 1)
   expect ranking.matches.map(found => (found.position, found.score)) == [(0, 1.0 / F64(count))]
 }
 
@@ -151,8 +151,8 @@ test "a small candidate is cheap, wherever its labels fall among a large target'
     each(("a z", 0), ("m50000! z", 0), ("a m99999", 1), ("m00000 m99999", 2), ("m50000 m50001", 2))
 
   target = List.filled_by(count, at => "m{at.zero_pad(5)}")
-  candidates = List.filled(count, words.words().map(word => Text(word)))
-  ranking = fit([Field.set("words", as_words)], []).rank(target, candidates)
+  candidates = List.filled(count, some(words.words().map(word => Text(word))))
+  ranking = set_scale().rank(target, candidates)
   expect ranking.matches.size == count
   expect ranking.matches.all(
     found => found.score == F64(shared_count) / F64(count + 2 - shared_count)
@@ -162,7 +162,8 @@ test "a small candidate is cheap, wherever its labels fall among a large target'
 test "includes doesn't read through a large target for each small candidate" {
   count = 100_000
   target = List.filled_by(count, at => "m{at.zero_pad(5)}")
-  candidates: List<List<Text>> = List.filled(count, ["m00000", "m99999"]) + [target]
-  result = fit([Field.set("words", as_words)], []).search(target, candidates, [:includes("words")])
+  var candidates: List<List<Text>?> = List.filled(count, ["m00000", "m99999"])
+  candidates.push(target)
+  result = set_scale().search(target, candidates, [:includes("tags")])
   expect result.matches.map(found => found.position) == [count] and result.rejected.size == count
 }

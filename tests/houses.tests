@@ -3,6 +3,8 @@ import likeness {
   BadValue, Bounds, Condition, Field, Incomparable, Scale, SearchError, SearchResult, Span,
 }
 
+import ./scales { cycle_scale, grade_scale, number_scale }
+
 data House { area: F64?, style: Text?, month: Int?, tags: List<Text>? }
 
 fn area(house: House) -> F64? { house.area }
@@ -120,16 +122,11 @@ test "a floor applies to the chosen order's figure, and comes before the limit" 
   expect positions(scale().search(target, houses, order: :cautious, floor: 0.95)) == [0]
 }
 
-fn as_number(value: F64) -> F64? { value }
-
-fn number_scale() -> Scale<F64> {
-  likeness.fit([Field.number("size", as_number, span: Span { low: 0.0, high: 10.0 })], [])
-}
-
 // 10 against 2 scores 0.19999999999999996.
 test "a figure and the floor are both rounded to twelve places" {
   (floor, count) = each((0.2, 1), (0.2000000000004, 1), (0.2000000000006, 0), (0.0, 1), (1.0, 0))
-  result = number_scale().search(2.0, [10.0], order: each(likeness.Order.all), floor: floor)
+  sizes = number_scale([], Span { low: 0.0, high: 10.0 })
+  result = sizes.search(2.0, [10.0], order: each(likeness.Order.all), floor: floor)
   expect result.matches.size == count and result.under_floor == 1 - count
 }
 
@@ -188,7 +185,8 @@ test "every set includes one that's known to be empty, but a missing set doesn't
 
 test "a similarity and a level are both rounded to twelve places" {
   (level, count) = each((0.2, 1), (0.2000000000004, 1), (0.2000000000006, 0))
-  result = number_scale().search(2.0, [10.0], [:alike("size", level)])
+  sizes = number_scale([], Span { low: 0.0, high: 10.0 })
+  result = sizes.search(2.0, [10.0], [:alike("size", level)])
   expect result.matches.size == count and result.rejected.size == 1 - count
 }
 
@@ -205,19 +203,14 @@ test "within needs no span and allows for rounding, but alike needs one" {
   ]) fails SearchError.no_span("area")
 }
 
-fn as_grade(value: Text) -> Text? { value }
-
 test "within counts a grade's steps" {
-  graded = likeness.fit([Field.grade("state", as_grade, ["poor", "fair", "good"])], [])
-  conditions: List<Condition> = [:within("state", each(1.0, 1.5, 1.9999999999999998))]
-  result = graded.search("good", ["fair", "poor"], conditions)
-  expect positions(result) == [0] and rejections(result, conditions) == ["1: state unmet"]
+  conditions: List<Condition> = [:within("mark", each(1.0, 1.5, 1.9999999999999998))]
+  result = grade_scale(["poor", "fair", "good"]).search("good", ["fair", "poor"], conditions)
+  expect positions(result) == [0] and rejections(result, conditions) == ["1: mark unmet"]
 }
 
-fn as_step(value: Int) -> Int? { value }
-
 test "within counts a cycle's steps exactly, however long it is" {
-  long = likeness.fit([Field.cycle("step", as_step, Int.max_value())], [])
+  long = cycle_scale(Int.max_value())
   steps = 1 << 53
   expect positions(long.search(0, [steps, steps + 1], [:within("step", F64(steps))])) == [0]
   expect long.search(0, [Int.max_value() / 2], [:within("step", 1e300)]).matches.size == 1

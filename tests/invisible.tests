@@ -1,5 +1,7 @@
 // Cells that look empty, through what a caller can use.
-import likeness { Field, Scale, SetupError }
+import likeness { Field, SetupError }
+
+import ./scales { category_scale, grade_scale, set_scale }
 
 data Home { style: Text, heating: Text }
 
@@ -17,29 +19,21 @@ test "two cells that look empty are missing, and don't agree" {
   expect comparison.parts[1].finding == :missing(:both)
 }
 
-fn as_labels(labels: List<Text>) -> List<Text>? { labels }
-
 test "a label that looks empty is no label in a set" {
-  scale = likeness.fit([Field.set("features", as_labels)], [])
+  scale = set_scale()
   expect scale.compare(["\u{a0}"], ["\u{a0}"]).score is none
   expect scale.compare(["garden", "\u{200b}"], ["loft", "\u{200b}"]).score == 0.0
   expect scale.compare(["garden", "\u{200b}"], ["garden"]).score == 1.0
 }
 
-fn as_label(label: Text) -> Text? { label }
-
-fn graded(grades: List<Text>) -> Scale<Text> {
-  likeness.fit([Field.grade("condition", as_label, grades)], [])
-}
-
 test "a grade that looks empty is missing, and can't be declared" {
-  comparison = graded(["poor", "good"]).compare("good", "\u{a0}")
+  comparison = grade_scale(["poor", "good"]).compare("good", "\u{a0}")
   expect comparison.score is none and comparison.parts[0].finding == :missing(:other)
-  expect graded(["poor", "\u{3000}"]) fails SetupError.empty_grade("condition")
+  expect grade_scale(["poor", "\u{3000}"]) fails SetupError.empty_grade("mark")
 }
 
 test "any other text is compared as given, with nothing trimmed" {
-  scale = likeness.fit([Field.category("style", as_label)], [])
+  scale = category_scale()
   expect scale.compare("flat", "flat\u{a0}").score == 0.0
   expect scale.compare("\u{2014}", "\u{2014}").score == 1.0
   expect scale.compare("N/A", "N/A").score == 1.0

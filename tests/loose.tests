@@ -4,17 +4,12 @@ import random
 import likeness { BadValue, Condition, Failure, Field, Rejected, Scale, SearchError }
 
 import ./characters { dropped }
-
-fn as_label(label: Text) -> Text? { label }
-
-fn category(loose: Bool = true) -> Scale<Text> {
-  likeness.fit([Field.category("style", as_label, loose: loose)], [])
-}
+import ./scales { category_scale, set_scale }
 
 test "a loose category ignores case, spaces and punctuation" {
-  candidates: List<Text> = ["semi detached", "SEMI_DETACHED", " semidetached. ", "detached"]
+  candidates: List<Text?> = ["semi detached", "SEMI_DETACHED", " semidetached. ", "detached"]
   for (loose, scores) in [(true, [1.0, 1.0, 1.0, 0.0]), (false, [0.0, 0.0, 0.0, 0.0])] {
-    matches = category(loose).rank("Semi-Detached", candidates).matches
+    matches = category_scale(loose).rank("Semi-Detached", candidates).matches
     expect matches.map(found => found.position) == [0, 1, 2, 3]
     expect matches.map(found => found.score) == scores
   }
@@ -35,7 +30,8 @@ test "digits, accents and other scripts still count, but a code's punctuation do
     ("東京", "大阪", 0.0),
   )
 
-  expect category().compare(a, b).score == score and category().compare(b, a).score == score
+  scale = category_scale(loose: true)
+  expect scale.compare(a, b).score == score and scale.compare(b, a).score == score
 }
 
 test "a pasted label matches a typed one, but no other character is dropped" {
@@ -49,20 +45,22 @@ test "a pasted label matches a typed one, but no other character is dropped" {
     ("5", "5\u{2030}", 0.0),
   )
 
-  expect category().compare(a, b).score == score and category().compare(b, a).score == score
+  scale = category_scale(loose: true)
+  expect scale.compare(a, b).score == score and scale.compare(b, a).score == score
 }
 
 test "a long dash is missing, as a hyphen is" {
-  comparison = category().compare("\u{2014}", "\u{2014}")
+  comparison = category_scale(loose: true).compare("\u{2014}", "\u{2014}")
   expect comparison.score is none and comparison.parts[0].finding == :missing(:both)
 }
 
 test "a text that reads as empty is missing, and doesn't agree with another" {
   gap = Text(each("", " ", "-", "?", "$$", " ... \r\n"))
-  expect category().compare(gap, "--").parts[0].finding == :missing(:both)
-  expect category().compare(gap, "flat").parts[0].finding == :missing(:target)
-  expect category().compare("flat", gap).parts[0].finding == :missing(:other)
-  expect category(loose: false).compare("-", "-").score == 1.0
+  scale = category_scale(loose: true)
+  expect scale.compare(gap, "--").parts[0].finding == :missing(:both)
+  expect scale.compare(gap, "flat").parts[0].finding == :missing(:target)
+  expect scale.compare("flat", gap).parts[0].finding == :missing(:other)
+  expect category_scale(loose: false).compare("-", "-").score == 1.0
 }
 
 data Flat { style: Text, code: Text, condition: Text }
@@ -91,31 +89,28 @@ test "beside a loose field, other categories, grades and field names stay exact"
   expect scale.search(target, [], [:present("Style")]) fails SearchError.unknown_field("Style")
 }
 
-fn as_labels(labels: List<Text>) -> List<Text>? { labels }
-
-fn set(loose: Bool = true) -> Scale<List<Text>> {
-  likeness.fit([Field.set("features", as_labels, loose: loose)], [])
-}
-
 test "in a loose set, labels that read the same are one label" {
   a: List<Text> = ["En-suite", "garden"]
   b: List<Text> = ["en suite", "ENSUITE", "Loft"]
   (loose, score) = each((true, 1.0 / 3.0), (false, 0.0))
-  expect set(loose).compare(a, b).score == score and set(loose).compare(b, a).score == score
+  expect set_scale(loose).compare(a, b).score == score
+    and set_scale(loose).compare(b, a).score == score
 }
 
 test "a label that reads as empty is blank, so a set of only those is missing and not empty" {
-  expect set().compare(["-", "loft"], ["?", "garden"]).score == 0.0
-  expect set().compare(["-", "loft"], ["Loft"]).score == 1.0
-  expect set().compare(["-"], ["-", " ", "?"]).parts[0].finding == :missing(:both)
-  expect set().compare([], ["-"]).parts[0].finding == :missing(:other)
-  expect set().compare([], []).score == 1.0
+  scale = set_scale(loose: true)
+  expect scale.compare(["-", "loft"], ["?", "garden"]).score == 0.0
+  expect scale.compare(["-", "loft"], ["Loft"]).score == 1.0
+  expect scale.compare(["-"], ["-", " ", "?"]).parts[0].finding == :missing(:both)
+  expect scale.compare([], ["-"]).parts[0].finding == :missing(:other)
+  expect scale.compare([], []).score == 1.0
 }
 
 test "in a loose set, pasted labels are read as typed ones" {
-  expect set().compare(["\u{2026}", "\u{2013}"], ["\u{2026}", "\u{2013}"]).score is none
+  scale = set_scale(loose: true)
+  expect scale.compare(["\u{2026}", "\u{2013}"], ["\u{2026}", "\u{2013}"]).score is none
   pasted: List<Text> = ["En\u{2013}suite", "en\u{a0}suite", "\u{2022}"]
-  expect set().compare(["en-suite", "garden"], pasted).score == 0.5
+  expect scale.compare(["en-suite", "garden"], pasted).score == 0.5
 }
 
 data House { style: Text?, features: List<Text> }
