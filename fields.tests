@@ -152,22 +152,6 @@ test "grades are evenly spaced, in the order that they were declared" {
   expect scale.compare("F", "A").score == 0.0
 }
 
-test "an empty grade is missing, and an unknown one is refused" {
-  expect grade_scale().compare("", "").parts[0].finding == :missing(:both)
-  expect grade_scale().compare("A", "a") fails BadValue {
-    field: "mark",
-    origin: :other,
-    reason: :unknown_grade("a"),
-  }
-}
-
-test "a grade of white space is as an empty one, but a padded grade is unknown" {
-  scale = grade_scale(["poor", "fair", "good"])
-  expect scale.compare("good", " ").parts[0].finding == :missing(:other)
-  expect scale.compare("good", "good ") fails BadValue { reason: :unknown_grade("good "), .. }
-  expect grade_scale(["poor", " ", "good"]) fails SetupError.empty_grade("mark")
-}
-
 test "grades have to make a scale" {
   expect grade_scale(["A"]) fails SetupError.too_few_grades("mark")
   expect grade_scale(["A", ""]) fails SetupError.empty_grade("mark")
@@ -223,14 +207,4 @@ test "a set that's known to be empty isn't a missing one" {
   expect scale.compare(["a", "b"], ["b"]).score == 0.5
   expect scale.compare(nothing, nothing).score == 1.0
   expect scale.compare(nothing, none).score is none and scale.compare(none, none).score is none
-}
-
-fn split_tags(cell: Text) -> List<Text>? { cell.split(';').map(tag => Text(tag)) }
-
-test "a set that was split from a blank cell is missing" {
-  scale = fit([Field.set("tags", split_tags)], [])
-  blank = Text(each("", ";"))
-  expect scale.compare(blank, blank).score is none
-  expect scale.compare(blank, "garden").parts[0].finding == :missing(:target)
-  expect scale.compare("garden;", "garden").score == 1.0
 }

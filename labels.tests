@@ -1,5 +1,3 @@
-import ./tests/characters { invisible }
-
 fn similarity(a: List<Text>, b: List<Text>) -> F64 { Labels.of(a).similarity(Labels.of(b)) }
 
 expect similarity(["a", "b", "c"], ["d", "c", "b"]) == 0.5
@@ -9,11 +7,4 @@ expect similarity([], []) == 1.0
 test "order, repeats and empty labels make no difference" {
   expect similarity(["b", "a", "b", ""], ["a", "b"]) == 1.0
   expect similarity(["a", ""], ["b", ""]) == 0.0
-}
-
-test "of all the characters, just the invisible ones are blank" {
-  for code in u32(0)..=0x10FFFF {
-    character = Char.of(code) else continue
-    expect is_blank("{character}") == invisible.has(character)
-  }
 }

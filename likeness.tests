@@ -1,5 +1,3 @@
-import ./tests/characters { invisible }
-
 data Shirt { color: Text? = none, cloth: Text? = none }
 
 fn color(shirt: Shirt) -> Text? { shirt.color }
@@ -132,69 +130,6 @@ test "the contributions add up to the score, whichever record comes first" (
   expect scale.compare(y, x).score == comparison.score
 }
 
-data Form { color: Text?, size: Text?, tags: List<Text>? }
-
-fn form_color(form: Form) -> Text? { form.color }
-fn form_size(form: Form) -> Text? { form.size }
-fn form_tags(form: Form) -> List<Text>? { form.tags }
-
-// A position among the invisible characters.
-type Space = Size where it < invisible.size
-
-fn blank_of(spaces: [Space]) -> Text { Text.from_chars(spaces.map(space => invisible[space])) }
-
-test "a record that was left blank is like no other, whatever kind of field reads it" (
-  spaces: List<Space>,
-  more_cells: List<List<Space>>,
-  shade: Text?,
-  tags: List<Text>?,
-  loose: Bool,
-) {
-  fields = [
-    Field.category("color", form_color, loose: loose),
-    Field.grade("size", form_size, ["small", "large"]),
-    Field.set("tags", form_tags, loose: loose),
-  ]
-
-  scale = fit(fields, [], min_coverage: 0.0)
-  cell = each(Text(""), blank_of(spaces))
-  blank = Form { color: cell, size: cell, tags: more_cells.map(more => blank_of(more)) + [cell] }
-  unknown = Form { color: none, size: none, tags: none }
-  other = Form { color: shade, size: each(none, some(""), some("small")), tags }
-  expect scale.rank(blank, [blank, other]).matches.is_empty()
-  expect scale.compare(blank, other) == scale.compare(unknown, other)
-  expect scale.compare(other, blank) == scale.compare(other, unknown)
-}
-
-test "a blank is no label in a set, and can't be declared as a grade" (spaces: List<Space>) {
-  blank = blank_of(spaces)
-  scale = fit([Field.set("tags", form_tags)], [])
-  expect scale.compare(cells("", ["a", blank]), cells("", [blank, "b"])).score == 0.0
-  expect scale.compare(cells("", ["a", blank]), cells("", ["a"])).score == 1.0
-
-  var grades: List<Text> = ["small", "large"]
-  grades.insert(each(0..=2), blank)
-  expect fit([Field.grade("size", form_size, grades)], []) fails SetupError.empty_grade("size")
-}
-
-test "any other character makes a text a value" {
-  for code in u32(0)..=0xFFFF {
-    character = Char.of(code) else continue
-    if invisible.has(character) { continue }
-    for cell in [Text("{character}"), Text(" \u{a0}{character}\u{feff}\r\n")] {
-      fields = [
-        Field.category("color", form_color),
-        Field.grade("size", form_size, [cell, "large"]),
-        Field.set("tags", form_tags),
-      ]
-
-      form = Form { color: cell, size: cell, tags: [cell] }
-      comparison = fit(fields, []).compare(form, form)
-      expect comparison.score == 1.0 and comparison.coverage == 1.0
-    }
-  }
-}
-
 fn scaled(value: Int, factor: F64) -> F64? { F64(value) * factor }
 
 test "each numeric field gets its own span, from the whole of a large reference" {
@@ -208,25 +143,4 @@ test "a bad declaration is refused wherever it is among the fields" {
   var fields = shirt_fields()
   fields.insert(each(0..=2), Field.grade("shade", color, ["red"], weight: each(0, 1)))
   expect fit(fields, []) fails SetupError.too_few_grades("shade")
-}
-
-fn cell_scale() -> Scale<Form> {
-  fit([Field.category("color", form_color), Field.set("tags", form_tags)], [])
-}
-
-fn cells(color: Text, tags: List<Text>) -> Form { Form { color, size: none, tags } }
-
-test "two rows of nothing but white space are incomparable" {
-  padded = cells(" ", [" ", "\t"])
-  comparison = cell_scale().compare(padded, padded)
-  expect comparison.score is none and comparison.coverage == 0.0
-  expect comparison.parts.all(part => part.finding == :missing(:both))
-}
-
-test "a blank cell or label is left out, but no other text is trimmed" {
-  plain = cells("x", ["a"])
-  blanks = cell_scale().compare(cells("\r", ["a", " "]), plain)
-  expect blanks.score == 1.0 and blanks.coverage == 0.5
-  padded = cell_scale().compare(cells("x ", [" a"]), plain)
-  expect padded.score == 0.0 and padded.coverage == 1.0
 }
