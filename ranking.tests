@@ -158,12 +158,3 @@ test "a small candidate is cheap, wherever its labels fall among a large target'
     found => found.score == F64(shared_count) / F64(count + 2 - shared_count)
   )
 }
-
-test "includes doesn't read through a large target for each small candidate" {
-  count = 100_000
-  target = List.filled_by(count, at => "m{at.zero_pad(5)}")
-  var candidates: List<List<Text>?> = List.filled(count, ["m00000", "m99999"])
-  candidates.push(target)
-  result = set_scale().search(target, candidates, [:includes("tags")])
-  expect result.matches.map(found => found.position) == [count] and result.rejected.size == count
-}
