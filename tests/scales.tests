@@ -1,6 +1,8 @@
 // A scale of one field for each kind, whose record is just its one value.
 import likeness { Field, Period, Scale, Span }
 
+pub type Finite = F64 where it.is_finite()
+
 pub fn as_number(value: F64?) -> F64? { value }
 pub fn as_label(value: Text?) -> Text? { value }
 pub fn as_step(value: Int?) -> Int? { value }

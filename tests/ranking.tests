@@ -1,4 +1,7 @@
-import ./tests/scales { set_scale }
+// A ranking's order, limit, refusals and cost.
+import likeness { BadValue, Field, Incomparable, Ranking, Scale, Span }
+
+import ./scales { set_scale }
 
 data Bolt { length: F64? = none, metal: Text? = none }
 
@@ -18,7 +21,7 @@ const stock: List<Bolt> = [
 ]
 
 fn bolt_scale() -> Scale<Bolt> {
-  fit([Field.number("length", length, weight: 3), Field.category("metal", metal)], stock)
+  likeness.fit([Field.number("length", length, weight: 3), Field.category("metal", metal)], stock)
 }
 
 test "the best come first, and a tie goes to the fuller record and then the earlier" {
@@ -42,7 +45,7 @@ test "a thinner record doesn't win a tie by a last bit" {
     Field.category("queue", queue),
   ]
 
-  scale = fit(fields, [])
+  scale = likeness.fit(fields, [])
   target = Case { severity: "a", month: 1 }
   candidates = [Case { severity: none, month: 2 }, Case { severity: "a", month: 3 }]
   matches = scale.rank(target, candidates).matches
@@ -87,7 +90,7 @@ test "a ranking is in the order of the exact scores, however they were rounded" 
 
   common = 27_720  // Every weight up to 12 divides this.
   exact.sort_by(((position, sixths, covered)) => (-sixths * common / covered, -covered, position))
-  scale = fit(fields, [], min_coverage: 0.0)
+  scale = likeness.fit(fields, [], min_coverage: 0.0)
   limit = each(1, 20, candidates.size)
   matches = scale.rank(Case { severity: "a", month: 0 }, candidates, limit).matches
   expect matches.map(found => Int(found.position)) == exact[..limit].map(entry => entry.0)
@@ -101,7 +104,7 @@ test "scores tie if they're the same to twelve places, and are reported unrounde
 
   (gap, first) = each((1e-9, 1), (1.2e-12, 1), (0.8e-12, 0))
   candidates = [Bolt { length: gap, metal: "x" }, Bolt { metal: "x" }]
-  matches = fit(fields, []).rank(Bolt { length: 0.0, metal: "x" }, candidates).matches
+  matches = likeness.fit(fields, []).rank(Bolt { length: 0.0, metal: "x" }, candidates).matches
   expect matches[0].position == first
 
   (full, thin) = (matches[first], matches[1 - first])

@@ -1,6 +1,7 @@
-import ./tests/scales {
-  as_number, category_scale, cycle_scale, grade_scale, number_scale, set_scale,
-}
+// Numeric fields, with a fitted or a stated span. The arithmetic of fitting one is in span.tests.
+import likeness { BadValue, Field, Scale, SetupError, Span }
+
+import ./scales { Finite, as_number, number_scale }
 
 fn Scale.scores(self, a: R, b: R, expected: F64) -> Bool {
   @compare(a, b).score is some(score) and score.is_near(expected, 1e-14)
@@ -93,7 +94,7 @@ test "a stated span needs finite ends that are in order, even at weight 0" {
     Field.number("size", as_number, weight: each(0, 1), span: Span { low, high }),
   ]
 
-  expect fit(fields, []) fails SetupError.bad_span("size")
+  expect likeness.fit(fields, []) fails SetupError.bad_span("size")
 }
 
 test "a number that isn't finite is refused even where the span is stated" {
@@ -145,66 +146,11 @@ test "a stated span gives the same score with any reference, in any units" (
   expect score is some(converted) and converted.is_near(expected, 1e-11)
 }
 
-test "grades are evenly spaced, in the order that they were declared" {
-  scale = grade_scale()
-  scores = ["A", "B", "C", "D", "F"].map(grade => scale.compare("B", grade).score else -1.0)
-  expect scores == [0.75, 1.0, 0.75, 0.5, 0.25]
-  expect scale.compare("F", "A").score == 0.0
-}
+fn scaled(value: Int, factor: F64) -> F64? { F64(value) * factor }
 
-test "grades have to make a scale" {
-  expect grade_scale(["A"]) fails SetupError.too_few_grades("mark")
-  expect grade_scale(["A", ""]) fails SetupError.empty_grade("mark")
-  expect grade_scale(["A", "B", "A"]) fails SetupError.repeated_grade("mark", "A")
-}
-
-test "a failure's message names the field, the record and the value" {
-  (origin, record) = each(
-    (Origin.target, "the target"),
-    (Origin.other, "the other record"),
-    (Origin.reference(3), "reference record 3"),
-    (Origin.candidate(7), "candidate 7"),
-  )
-
-  bad_grade = BadValue { field: "mark", origin, reason: :unknown_grade("E") }
-  expect "{bad_grade}" == "mark of {record} is \"E\", which isn't one of its grades"
-  bad_number = BadValue { field: "size", origin, reason: :not_finite }
-  expect "{bad_number}" == "size of {record} isn't a finite number"
-}
-
-test "labels agree only if they're exactly the same" {
-  (a, b) = each(
-    ("red", "Red"),
-    ("red", "red "),
-    ("red", "reddish"),
-    ("é", "e\u{301}"),
-    ("1", "01"),
-    ("red", "\u{feff}red"),
-    ("\u{2060}", "\u{2060} "),
-    ("red", "red\r"),
-  )
-
-  categories = category_scale()
-  expect categories.compare(a, b).score == 0.0 and categories.compare(b, a).score == 0.0
-  expect categories.compare(a, a).score == 1.0 and categories.compare(b, b).score == 1.0
-
-  sets = set_scale()
-  expect sets.compare([a], [b]).score == 0.0 and sets.compare([a, b], [b]).score == 0.5
-
-  expect grade_scale([a, b]).compare(a, b).score == 0.0
-  expect grade_scale([a, "other"]).compare(a, b) fails BadValue { origin: :other, .. }
-}
-
-test "December is as near to January as February is" {
-  scale = cycle_scale(12)
-  expect scale.compare(1, 12).score == 5.0 / 6.0 and scale.compare(1, 2).score == 5.0 / 6.0
-  expect scale.compare(1, 7).score == 0.0
-}
-
-test "a set that's known to be empty isn't a missing one" {
-  scale = set_scale()
-  nothing = List<Text>()
-  expect scale.compare(["a", "b"], ["b"]).score == 0.5
-  expect scale.compare(nothing, nothing).score == 1.0
-  expect scale.compare(nothing, none).score is none and scale.compare(none, none).score is none
+test "each numeric field gets its own span, from the whole of a large reference" {
+  fields = [Field.number("size in mm", scaled(_, 1000.0)), Field.number("size", scaled(_, 1.0))]
+  scale = likeness.fit(fields, List.filled_by(100_000, at => Int(at)))
+  expect scale.span("size") == Span { low: 0.0, high: 99_999.0 }
+  expect scale.span("size in mm") == Span { low: 0.0, high: 99_999_000.0 }
 }
