@@ -241,11 +241,15 @@ test "a score is the same either way round, and exactly 1 for a record and itsel
   if scale.compare(x, x).score is some(score) { expect score == 1.0 }
 }
 
+// These are small, so that they often fall inside a generated list.
+type Limit = Size where it <= 4
+type Position = Size where it <= 4
+
 test "a ranking is what comparing each candidate would give" (
   setup: Setup,
   target: Item,
   candidates: List<Item>,
-  limit: Weight?,
+  limit: Limit?,
 ) {
   scale = setup.scale()
   var matches = List<likeness.Match>(), incomparable = List<likeness.Incomparable>()
@@ -271,10 +275,10 @@ type Wish = present(Column) | alike(Column, Twelfths) | within(Column, Twelfths)
 
 data Request {
   wishes: List<Wish>,
-  skip: List<Weight>,
+  skip: List<Position>,
   order: Order,
   floor: Twelfths?,
-  limit: Weight?,
+  limit: Limit?,
 }
 
 fn Wish.column(self) -> Column {
