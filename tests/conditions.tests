@@ -1,7 +1,12 @@
 // What each of a search's conditions lets through, and which ones are refused.
-import likeness { Bounds, Condition, Field, Incomparable, SearchError, SearchResult, Span }
+import likeness {
+  Bounds, Condition, Failure, Field, Incomparable, Rejected, SearchError, SearchResult, Span,
+}
 
-import ./houses { House, area, house_scale, houses, positions, same_style_and_near, style, target }
+import ./houses {
+  House, area, house_scale, houses, plain_house, plain_scale, positions, same_style_and_near, style,
+  target,
+}
 import ./scales { cycle_scale, grade_scale, number_scale, set_scale }
 
 // Gives a line for each rejected candidate, such as "4: style unmet, area unmet".
@@ -22,6 +27,22 @@ test "a rejected candidate has every condition that it failed, and an incomparab
   expect result.incomparable == [Incomparable { position: 5, coverage: 0.25 }]
   expect rejections(result, same_style_and_near)
     == ["1: style missing", "3: style missing", "4: style unmet, area unmet", "6: style unmet"]
+}
+
+test "a condition that's given twice is listed twice" {
+  candidates = [plain_house(55.0, "x"), plain_house(80.0, "y"), plain_house(50.0, none)]
+  result = plain_scale().search(target, candidates, same_style_and_near + [:alike("style", 1.0)])
+  expect positions(result) == [0] and result.matches[0].score.is_near(0.975, 1e-15)
+  expect result.rejected == [
+    Rejected {
+      position: 1,
+      failures: [0, 1, 2].map(at => Failure { condition: at, reason: :unmet }),
+    },
+    Rejected {
+      position: 2,
+      failures: [0, 2].map(at => Failure { condition: at, reason: :missing }),
+    },
+  ]
 }
 
 test "within goes around a cycle, and a condition applies at weight 0" {
@@ -82,6 +103,13 @@ test "within counts a grade's steps" {
   conditions: List<Condition> = [:within("mark", each(1.0, 1.5, 1.9999999999999998))]
   result = grade_scale(["poor", "fair", "good"]).search("good", ["fair", "poor"], conditions)
   expect positions(result) == [0] and rejections(result, conditions) == ["1: mark unmet"]
+}
+
+test "within wraps values that are outside a cycle's first turn" {
+  conditions: List<Condition> = [:within("step", 1.0)]
+  result = cycle_scale(7).search(0, [3, 4, -1, 13, 7], conditions)
+  expect positions(result) == [4, 2, 3]
+  expect rejections(result, conditions) == ["0: step unmet", "1: step unmet"]
 }
 
 test "within counts a cycle's steps exactly, however long it is" {

@@ -1,7 +1,7 @@
 // Declaring fields, and the setups that are refused. A number's span is in numbers.tests.
-import likeness { Field, SetupError }
+import likeness { BadValue, Field, SetupError }
 
-import ./scales { grade_scale }
+import ./scales { as_label, grade_scale }
 import ./shirts { Shirt, color, shirt_fields }
 
 test "every kind of field has a weight of 1 by default" {
@@ -35,6 +35,16 @@ test "grades have to make a scale" {
   expect grade_scale(["A"]) fails SetupError.too_few_grades("mark")
   expect grade_scale(["A", ""]) fails SetupError.empty_grade("mark")
   expect grade_scale(["A", "B", "A"]) fails SetupError.repeated_grade("mark", "A")
+}
+
+test "fitting reads no grades, so an unknown one is refused when it's compared" {
+  scale = likeness.fit([Field.grade("condition", as_label, ["poor", "good"])], ["superb"])
+  expect scale.span("condition") is none and scale.compare("good", "good").score == 1.0
+  expect scale.rank("good", ["good", "superb"]) fails BadValue {
+    field: "condition",
+    origin: :candidate(1),
+    reason: :unknown_grade("superb"),
+  }
 }
 
 test "a bad declaration is refused wherever it is among the fields" {

@@ -36,3 +36,17 @@ pub fn house_scale() -> Scale<House> {
 pub fn positions(result: SearchResult) -> List<Int> {
   result.matches.map(found => Int(found.position))
 }
+
+// A scale of just the area and the style, each of weight 1.
+pub fn plain_scale() -> Scale<House> {
+  fields = [
+    Field.number("area", area, span: Span { low: 0.0, high: 100.0 }),
+    Field.category("style", style),
+  ]
+
+  likeness.fit(fields, [])
+}
+
+pub fn plain_house(size: F64?, label: Text?) -> House {
+  House { area: size, style: label, month: none, tags: none }
+}

@@ -39,6 +39,11 @@ test "December is as near to January as February is" {
   expect scale.compare(1, 7).score == 0.0
 }
 
+test "on an odd period, no two values are half a turn apart" {
+  (day, sevenths) = each((3, 1.0), (4, 1.0), (-1, 5.0), (13, 5.0), (7, 7.0))
+  expect cycle_scale(7).compare(0, day).score == sevenths / 7.0
+}
+
 test "a set that's known to be empty isn't a missing one" {
   scale = set_scale()
   nothing = List<Text>()

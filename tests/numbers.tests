@@ -78,6 +78,17 @@ test "without a stated span, outliers that are the only variation set it" {
   expect number_scale(twos_and_outliers()).scores(2.0, 10.0, 1.0 - 8.0 / 9997.0)
 }
 
+test "where only a few values differ from the usual one, the nearest limits a fitted span" {
+  var reference: List<F64?> = List.filled(100, some(0.0)) + [20.0, 30.0, 40.0]
+  wide = number_scale(reference)
+  expect wide.span("size") == Span { low: 0.0, high: 40.0 } and wide.scores(30.0, 31.0, 0.975)
+
+  reference.push(0.1)
+  narrow = number_scale(reference)
+  expect narrow.span("size") is some(span) and span.low == 0.0 and span.high.is_near(0.45, 1e-15)
+  expect narrow.compare(30.0, 31.0).score == 0.0
+}
+
 test "a stated span needs finite ends that are in order, even at weight 0" {
   (low, high) = each(
     (5.0, 5.0),

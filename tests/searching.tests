@@ -1,7 +1,9 @@
 // A search's positions to skip, order, floor and limit. Its conditions are in conditions.tests.
-import likeness { BadValue, Field, Incomparable, SearchError, Span }
+import likeness { BadValue, Condition, Field, Incomparable, SearchError, Span }
 
-import ./houses { House, house_scale, houses, positions, same_style_and_near, target }
+import ./houses {
+  House, house_scale, houses, plain_house, plain_scale, positions, same_style_and_near, target,
+}
 import ./scales { number_scale }
 
 test "with no options, a search gives the ranking" {
@@ -98,4 +100,39 @@ test "a bad value fails the whole search, unless its candidate is skipped" {
     origin: :target,
     reason: :not_finite,
   }
+}
+
+test "of several faults, a search reports a condition's, then the floor's, then a position's" {
+  scale = plain_scale()
+  spoiled = [plain_house(F64.nan(), "x")]
+  conditions: List<Condition> = [:within("area", -1.0), :present("colour")]
+  expect scale.search(target, spoiled, conditions, skip: [5], floor: 2.0) fails :bad_amount("area")
+
+  rest = conditions[1..]
+  expect scale.search(target, spoiled, rest, skip: [5], floor: 2.0) fails :unknown_field("colour")
+  expect scale.search(target, spoiled, skip: [5], floor: 2.0) fails :floor_out_of_range
+  expect scale.search(target, spoiled, skip: [5]) fails :skip_out_of_range(5)
+  expect scale.search(target, spoiled) fails BadValue {
+    field: "area",
+    origin: :candidate(0),
+    reason: :not_finite,
+  }
+}
+
+test "with a limit of 0, a search has no matches, and still accounts for every candidate" {
+  candidates = [
+    plain_house(55.0, "x"),
+    plain_house(80.0, "y"),
+    plain_house(50.0, none),
+    plain_house(none, none),
+    plain_house(10.0, "x"),
+    plain_house(50.0, "x"),
+  ]
+
+  result = plain_scale()
+    .search(target, candidates, [:within("area", 30.0)], skip: [5], floor: 0.5, limit: 0)
+  expect result.matches.is_empty() and result.skipped == 1
+  expect result.incomparable == [Incomparable { position: 3, coverage: 0.0 }]
+  expect result.rejected.map(rejected => rejected.position) == [4]
+  expect result.under_floor == 1 and result.beyond_limit == 2
 }
