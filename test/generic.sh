@@ -3,13 +3,19 @@
 # It sees only some of them, so run slow/release.sh after a change to generic code.
 set -eu
 
+# The generic code is all in likeness.stet and its parts.
+parts=$(grep -l '^part of likeness$' *.stet)
 report=$(stet check -v 2>&1)
-if echo "$report" | grep -E '^(conditions|likeness|ranking|search)\.stet:.*prover of claims'; then
-  echo "A guard in generic code needs a long claim."
-  exit 1
-fi
 
-if grep -n '^ *proved require' conditions.stet fields.stet likeness.stet ranking.stet search.stet; then
-  echo "Generic code has a proved require to meet."
-  exit 1
-fi
+for file in likeness.stet $parts; do
+  # fields.stet has such a guard in grade_similarity, which isn't generic.
+  if [ "$file" != fields.stet ] && echo "$report" | grep "^$file:.*prover of claims"; then
+    echo "A guard in generic code needs a long claim."
+    exit 1
+  fi
+
+  if grep -Hn '^ *proved require' "$file"; then
+    echo "Generic code has a proved require to meet."
+    exit 1
+  fi
+done
