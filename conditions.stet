@@ -160,11 +160,11 @@ spec fn Field.shortfall_for(self, condition: Condition, target: R, candidate: R)
   is_met = match condition {
     :present(_) => true
     :alike(_, level) => @term_for(target, candidate).finding is :compared(similarity)
-      and ranked_as(similarity) >= ranked_as(level)
+      and rounded_spec(similarity) >= rounded_spec(level)
     :within(_, amount) => @is_within_for(target, candidate, amount) else false
     :includes(_) => @labels_in(target) is some(wanted)
       and @labels_in(candidate) is some(given)
-      and every label in wanted { says_nothing(label) or given.has(label) }
+      and every label in wanted { is_blank_spec(label) or given.has(label) }
   }
 
   if is_met { none } else { :unmet }

@@ -62,5 +62,5 @@ proof fn same_value_same_shortfall<R>(
 }
 
 proof fn rounding_keeps_order(a: F64, b: F64) {
-  claim if 0.0 <= a <= b <= 1.0 { ranked_as(a) <= ranked_as(b) }
+  claim if 0.0 <= a <= b <= 1.0 { rounded_spec(a) <= rounded_spec(b) }
 }

@@ -145,16 +145,6 @@ fn Field.value_in(self, record: R, origin: Origin) -> Value? {
   }
 }
 
-// Files and forms give a blank text for what was left out, and two of those mustn't agree.
-fn unless_blank(take label: Text?) -> Text? {
-  if label is some(text) and is_blank(text) { none } else { label }
-}
-
-// Splitting such a text gives a list of blank labels, which isn't a list that's known to have none.
-fn unless_all_blank(take given: List<Text>) -> List<Text>? {
-  if not given.is_empty() and given.all(label => is_blank(label)) { none } else { given }
-}
-
 // This and Field.compare run for every field of every candidate, where a call costs a few percent.
 inline fn Field.term(self, target: Value?, other: Value?) -> Term {
   claim result.weight == @weight
@@ -200,7 +190,7 @@ spec fn Field.is_well_declared(self) -> Bool {
     :number(_, :stated(span)) => -F64.infinity() < span.low < span.high < F64.infinity()
     :grade(_, grades) => grades.size >= 2
       and are_different(grades)
-      and every grade in grades { not says_nothing(grade) }
+      and every grade in grades { not is_blank_spec(grade) }
     else => true
   }
 }
@@ -225,20 +215,20 @@ spec fn Field.is_missing_in(self, record: R) -> Bool {
     :number(extract, _) => extract(record) is none
     :category(extract) | :grade(extract, _) => {
       given = extract(record) else return true
-      says_nothing(given)
+      is_blank_spec(given)
     }
     :cycle(extract, _) => extract(record) is none
     :set(extract) => {
       given = extract(record) else return true
-      given.size > 0 and every label in given { says_nothing(label) }
+      given.size > 0 and every label in given { is_blank_spec(label) }
     }
     :loose_category(extract) => {
       given = extract(record) else return true
-      says_nothing(reading_of(given))
+      is_blank_spec(reading_of(given))
     }
     :loose_set(extract) => {
       given = extract(record) else return true
-      given.size > 0 and every label in readings_of(given) { says_nothing(label) }
+      given.size > 0 and every label in readings_of(given) { is_blank_spec(label) }
     }
   }
 }
@@ -248,7 +238,7 @@ spec fn Field.is_bad_in(self, record: R) -> Bool {
   match @kind {
     :number(extract, _) => extract(record) is some(number) and not number.is_finite()
     :grade(extract, grades) =>
-      extract(record) is some(grade) and not says_nothing(grade) and not grades.has(grade)
+      extract(record) is some(grade) and not is_blank_spec(grade) and not grades.has(grade)
     :category(_) | :loose_category(_) | :cycle(_, _) | :set(_) | :loose_set(_) => false
   }
 }

@@ -1,5 +1,6 @@
 // Sets of labels, compared by Jaccard's index.
 
+import ./blank { is_blank, is_blank_spec }
 import ./score { Similarity, float_of, fraction }
 
 // The labels are in order, with no repeats. One of these is made for each record that's compared,
@@ -16,27 +17,6 @@ pub fn Labels.of(take labels: List<Text>) -> Labels {
   labels.dedup()
   proof same_members_sorted(labels, members_of(old labels), (a, b) => a < b)
   Labels { sorted: labels }
-}
-
-// Str.is_blank would leave out the controls and the zero-width characters.
-pub fn is_blank(text: Str) -> Bool {
-  claim result == says_nothing(text)
-
-  // The claim is about code points, and the loop is over Chars.
-  prove text.char_list().map(character => Int(character)) == utf8_chars(text)
-  text.chars.all(character => is_invisible(character))
-}
-
-pub fn is_invisible(character: Char) -> Bool {
-  claim result == shows_nothing(Int(character))
-
-  match character {
-    '\u{0}'..=' ' => true
-    '!'..='~' => false
-    '\u{7f}'..='\u{a0}' | '\u{1680}' | '\u{2000}'..='\u{200f}' | '\u{2028}' | '\u{2029}' => true
-    '\u{202f}' | '\u{205f}' | '\u{3000}' | '\u{feff}' => true
-    else => false
-  }
 }
 
 // Of the labels that either set has, the share that both have. Two empty sets are the same.
@@ -94,31 +74,15 @@ spec fn is_ascending(labels: [Text]) -> Bool {
   }
 }
 
-// What "blank" means in the claims. An empty text is blank too.
-pub spec fn says_nothing(text: Str) -> Bool {
-  opaque
-
-  every code in utf8_chars(text) { shows_nothing(code) }
-}
-
-// The invisible characters, by code point.
-pub spec fn shows_nothing(code: Int) -> Bool {
-  is_control = 0x0 <= code <= 0x1F or 0x7F <= code <= 0x9F
-  is_white_space = code is 0x20 | 0xA0 | 0x1680 | 0x2028 | 0x2029 | 0x202F | 0x205F | 0x3000
-    or 0x2000 <= code <= 0x200A
-  is_zero_width = 0x200B <= code <= 0x200F or code == 0xFEFF
-  is_control or is_white_space or is_zero_width
-}
-
 // Each label that isn't blank, once.
 pub spec fn members_of(labels: [Text]) -> [Text] {
   claim is_ascending(result)
-  claim every label in result { not says_nothing(label) and labels.has(label) }
-  claim every label in labels { says_nothing(label) or result.has(label) }
+  claim every label in result { not is_blank_spec(label) and labels.has(label) }
+  claim every label in labels { is_blank_spec(label) or result.has(label) }
 
   last = labels.last() else return []
   others = members_of(labels[..labels.size - 1])
-  if says_nothing(last) { return others }
+  if is_blank_spec(last) { return others }
   others.filter(label => label < last) + [last] + others.filter(label => label > last)
 }
 

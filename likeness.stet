@@ -13,8 +13,9 @@ must only panic explicitly
 
 part conditions, erasing, fields, ranking, search
 
+import ./blank { is_blank, is_blank_spec, unless_all_blank, unless_blank }
 import ./cycle
-import ./labels { Labels, is_blank, says_nothing }
+import ./labels { Labels }
 import ./score as gower { Tally, Term }
 import ./span as spans { Finite, Ruler }
 import ./spelling { loosen, loosen_all, reading_of, readings_of }

@@ -225,9 +225,10 @@ fn is_better(a: Standing, b: Standing) -> Bool {
   a.figure > b.figure or (a.figure == b.figure and a.coverage > b.coverage)
 }
 
-// Figures are rounded before they're compared, so that a last bit decides nothing.
+// Figures, similarities, levels and floors are rounded before they're compared, so that a last bit
+// decides nothing.
 fn rounded(figure: F64) -> F64 {
-  claim identical(result, ranked_as(figure))
+  claim identical(result, rounded_spec(figure))
   claim if 0.0 <= figure <= 1.0 { not result.is_nan() }
 
   figure.round_to(12)
@@ -242,7 +243,7 @@ spec fn Match.place(self, order: Order) -> Place {
     :cautious => gower.least_of(terms_shown(@parts))
   }
 
-  Place { position: @position, figure: ranked_as(figure), coverage: @coverage }
+  Place { position: @position, figure: rounded_spec(figure), coverage: @coverage }
 }
 
 spec fn Standing.place(self) -> Place {
@@ -256,7 +257,7 @@ spec fn Scale.place_for(self, position: Int, target: R, candidate: R, order: Ord
     :cautious => gower.least_of(terms)
   }
 
-  Place { position, figure: ranked_as(figure), coverage: gower.coverage_of(terms) }
+  Place { position, figure: rounded_spec(figure), coverage: gower.coverage_of(terms) }
 }
 
 spec fn Scale.can_score(self, target: R, candidate: R) -> Bool {
@@ -323,14 +324,14 @@ spec fn Scale.are_best_of(
     }
 }
 
-spec fn ranked_as(score: F64) -> F64 {
+spec fn rounded_spec(figure: F64) -> F64 {
   opaque
 
-  score.round_to(12)
+  figure.round_to(12)
 }
 
 proof fn rounding_hides_little(a: F64, b: F64) {
-  claim if 0.0 <= a <= 1.0 and 0.0 <= b <= 1.0 and ranked_as(a) >= ranked_as(b) {
+  claim if 0.0 <= a <= 1.0 and 0.0 <= b <= 1.0 and rounded_spec(a) >= rounded_spec(b) {
     a >= b - 1.001e-12
   }
 }

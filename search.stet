@@ -241,7 +241,7 @@ spec fn Scale.fate_of(self, position: Int, target: R, candidate: R, query: Query
   if not @can_score(target, candidate) { return :incomparable }
   if not @meets_all(query.conditions, target, candidate) { return :rejected }
   figure = @place_for(position, target, candidate, query.order).figure
-  if query.floor is some(floor) and figure < ranked_as(floor) { :under_floor } else { :ranked }
+  if query.floor is some(floor) and figure < rounded_spec(floor) { :under_floor } else { :ranked }
 }
 
 spec fn Scale.fates_of(self, target: R, candidates: [R], query: Query) -> [Fate] {

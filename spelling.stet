@@ -1,6 +1,6 @@
 // How a loose field reads a text, so that labels agree however they were typed or pasted.
 
-import ./labels { is_invisible, says_nothing, shows_nothing }
+import ./blank { is_blank_spec, is_invisible, is_invisible_spec }
 
 const alphanumeric = ascii_set_where(byte => byte is '0'..='9' | 'A'..='Z' | 'a'..='z')
 
@@ -23,7 +23,7 @@ fn loosen_characters(text: Str) -> Text {
   for character in text.chars {
     invariant utf8_chars(reading) + read_codes(utf8_chars(_rest)) == read_codes(utf8_chars(text))
 
-    if not is_ignored(character) {
+    if not is_dropped(character) {
       proof utf8_push(reading, Int(character.lower_ascii()))
       reading.push_char(character.lower_ascii())
     }
@@ -32,8 +32,8 @@ fn loosen_characters(text: Str) -> Text {
   reading
 }
 
-fn is_ignored(character: Char) -> Bool {
-  claim result == is_dropped(Int(character))
+fn is_dropped(character: Char) -> Bool {
+  claim result == is_dropped_spec(Int(character))
 
   is_invisible(character)
     or character is '!'..='/' | ':'..='@' | '['..='`' | '{'..='~' | '\u{2010}'..='\u{2027}'
@@ -87,7 +87,7 @@ pub spec fn reading_of(text: Str) -> Text {
 }
 
 spec fn read_codes(codes: [Int]) -> [Int] {
-  codes.filter(code => not is_dropped(code)).map(code => small_letter(code))
+  codes.filter(code => not is_dropped_spec(code)).map(code => small_letter(code))
 }
 
 // This shows that some text has those code points.
@@ -98,7 +98,7 @@ spec fn read_bytes(bytes: [u8]) -> [u8] {
   if bytes.size == 0 or not utf8_whole(bytes, 0) { return [] }
   code = utf8_point(bytes, 0)
   rest = read_bytes(bytes[utf8_width(bytes[0])..])
-  if is_dropped(code) { return rest }
+  if is_dropped_spec(code) { return rest }
   first = utf8_of(small_letter(code))
   utf8_one(small_letter(code))
   utf8_join(first, rest)
@@ -109,8 +109,8 @@ spec fn read_bytes(bytes: [u8]) -> [u8] {
 pub spec fn readings_of(texts: [Text]) -> [Text] { texts.map(text => reading_of(text)) }
 
 // ASCII punctuation is the visible ASCII characters that are neither letters nor digits.
-spec fn is_dropped(code: Int) -> Bool {
-  shows_nothing(code)
+spec fn is_dropped_spec(code: Int) -> Bool {
+  is_invisible_spec(code)
     or 0x2010 <= code <= 0x2027
     or '!' <= code <= '~' and not ('0' <= code <= '9' or 'A' <= code <= 'Z' or 'a' <= code <= 'z')
 }
@@ -138,7 +138,7 @@ pub proof fn case_changes_no_reading(a: Str, b: Str) {
 
 pub proof fn marks_change_no_reading(plain: Str, marked: Str, at: Size, marks: Str) {
   require plain.is_boundary(at), marked.bytes == plain.bytes[..at] + marks.bytes + plain.bytes[at..]
-  require every mark in utf8_chars(marks) { is_dropped(mark) }
+  require every mark in utf8_chars(marks) { is_dropped_spec(mark) }
   claim reading_of(marked) == reading_of(plain)
 
   (before, after) = (plain.bytes[..at], plain.bytes[at..])
@@ -150,8 +150,8 @@ pub proof fn marks_change_no_reading(plain: Str, marked: Str, at: Size, marks: S
 
 // A text of only invisible characters is blank on a loose field too.
 pub proof fn blank_reads_as_blank(text: Str) {
-  require says_nothing(text)
-  claim says_nothing(reading_of(text))
+  require is_blank_spec(text)
+  claim is_blank_spec(reading_of(text))
 }
 
 proof fn same_letters_read_the_same(a: [Int], b: [Int]) {
