@@ -47,7 +47,7 @@ fn Field.check_condition(self, condition: Condition, target: R) fails SearchErro
       if @kind is :number(_, ruler) and ruler.span() is none { fail SearchError.no_span(@name) }
     }
     :within(_, amount) => {
-      if @kind is :category(_) | :loose_category(_) | :set(_) | :loose_set(_) {
+      if @kind is not (:number(_, _) | :grade(_, _) | :cycle(_, _)) {
         fail SearchError.no_distance(@name)
       }
 
@@ -148,7 +148,7 @@ spec fn Field.can_take(self, condition: Condition, target: R) -> Bool {
     :within(_, amount) => has_value
       and 0.0 <= amount < F64.infinity()
       and @kind is :number(_, _) | :grade(_, _) | :cycle(_, _)
-    :includes(_) => has_value and @kind is :set(_) | :loose_set(_)
+    :includes(_) => has_value and @cell_in(target) is some(:set(_))
   }
 }
 
@@ -162,33 +162,21 @@ spec fn Field.shortfall_for(self, condition: Condition, target: R, candidate: R)
     :alike(_, level) => @term_for(target, candidate).finding is :compared(similarity)
       and rounded_spec(similarity) >= rounded_spec(level)
     :within(_, amount) => @is_within_for(target, candidate, amount) else false
-    :includes(_) => @labels_in(target) is some(wanted)
-      and @labels_in(candidate) is some(given)
+    :includes(_) => @cell_in(target) is some(:set(wanted))
+      and @cell_in(candidate) is some(:set(given))
       and every label in wanted { is_blank_spec(label) or given.has(label) }
   }
 
   if is_met { none } else { :unmet }
 }
 
-spec fn Field.labels_in(self, record: R) -> [Text]? {
-  match @kind {
-    :set(extract) => try extract(record)
-    :loose_set(extract) => readings_of(try extract(record))
-    else => none
-  }
-}
-
 spec fn Field.is_within_for(self, x: R, y: R, amount: F64) -> Bool? {
-  match @kind {
-    :number(extract, _) =>
-      spans.is_within(try Finite.of(try extract(x)), try Finite.of(try extract(y)), amount)
-    :grade(extract, grades) => is_at_most(
-      ((try grades.find(try extract(x))) - (try grades.find(try extract(y)))).abs(),
-      amount,
-    )
-    :cycle(extract, period) =>
-      is_at_most(cycle.shorter_way(try extract(x), try extract(y), period), amount)
-    :category(_) | :loose_category(_) | :set(_) | :loose_set(_) => none
+  match (@kind, try @cell_in(x), try @cell_in(y)) {
+    (_, :number(a), :number(b)) => spans.is_within(try Finite.of(a), try Finite.of(b), amount)
+    (:grade(_, grades), :grade(a), :grade(b)) =>
+      is_at_most(((try grades.find(a)) - (try grades.find(b))).abs(), amount)
+    (:cycle(_, period), :cycle(a), :cycle(b)) => is_at_most(cycle.shorter_way(a, b, period), amount)
+    else => none
   }
 }
 

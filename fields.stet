@@ -7,7 +7,8 @@ part of likeness
 // and a field of weight 0 is shown in results but doesn't count.
 pub type Field<R> { pub readonly name: Text, pub readonly weight: u32, kind: Kind<R> }
 
-// The loose kinds are cases of their own, since testing a flag would slow the exact ones.
+// The loose kinds are cases of their own, since testing a flag would slow a ranking by about 2%.
+// They differ only in how a text is read, which is in value_in, and for the claims in cell_in.
 type Kind<R> =
   | number(fn(R) -> F64?, Ruler)
   | category(fn(R) -> Text?)
@@ -169,12 +170,11 @@ inline fn Field.compare(self, target: Value, other: Value) -> Finding {
   match (@kind, target, other) {
     (:number(_, ruler), :number(a), :number(b)) =>
       :compared(ruler.similarity(a, b) else return :no_scale)
-    (:category(_) | :loose_category(_), :category(a), :category(b)) =>
-      :compared(if a == b { 1.0 } else { 0.0 })
+    (_, :category(a), :category(b)) => :compared(if a == b { 1.0 } else { 0.0 })
     (:grade(_, grades), :grade(a), :grade(b)) if max(a, b) < grades.size =>
       :compared(grade_similarity(a, b, grades.size))
     (:cycle(_, period), :cycle(a), :cycle(b)) => :compared(cycle.similarity(a, b, period))
-    (:set(_) | :loose_set(_), :set(a), :set(b)) => :compared(a.similarity(b))
+    (_, :set(a), :set(b)) => :compared(a.similarity(b))
     else => panic("a field only compares values that it read itself")
   }
 }
@@ -209,56 +209,54 @@ spec fn Field.is_declared_as(self, declared: Field<R>) -> Bool {
   }
 }
 
+// What a field finds in a record, before it's tested for being blank or bad.
+spec type Cell = number(F64) | category(Text) | grade(Text) | cycle(Int) | set([Text])
+
+// How each kind of field reads a record. The claims see a record only through this, so all that
+// they say of an exact field's texts, they say of a loose one's readings.
+spec fn Field.cell_in(self, record: R) -> Cell? {
+  opaque
+
+  match @kind {
+    :number(extract, _) => :number(try extract(record))
+    :category(extract) => :category(try extract(record))
+    :loose_category(extract) => :category(reading_of(try extract(record)))
+    :grade(extract, _) => :grade(try extract(record))
+    :cycle(extract, _) => :cycle(try extract(record))
+    :set(extract) => :set(try extract(record))
+    :loose_set(extract) => :set(readings_of(try extract(record)))
+  }
+}
+
 // What "missing" means in the claims.
 spec fn Field.is_missing_in(self, record: R) -> Bool {
-  match @kind {
-    :number(extract, _) => extract(record) is none
-    :category(extract) | :grade(extract, _) => {
-      given = extract(record) else return true
-      is_blank_spec(given)
-    }
-    :cycle(extract, _) => extract(record) is none
-    :set(extract) => {
-      given = extract(record) else return true
-      given.size > 0 and every label in given { is_blank_spec(label) }
-    }
-    :loose_category(extract) => {
-      given = extract(record) else return true
-      is_blank_spec(reading_of(given))
-    }
-    :loose_set(extract) => {
-      given = extract(record) else return true
-      given.size > 0 and every label in readings_of(given) { is_blank_spec(label) }
-    }
+  cell = @cell_in(record) else return true
+  match cell {
+    :number(_) | :cycle(_) => false
+    :category(text) | :grade(text) => is_blank_spec(text)
+    :set(given) => given.size > 0 and every label in given { is_blank_spec(label) }
   }
 }
 
 // The only values that are refused are a number that isn't finite and an unknown grade.
 spec fn Field.is_bad_in(self, record: R) -> Bool {
-  match @kind {
-    :number(extract, _) => extract(record) is some(number) and not number.is_finite()
-    :grade(extract, grades) =>
-      extract(record) is some(grade) and not is_blank_spec(grade) and not grades.has(grade)
-    :category(_) | :loose_category(_) | :cycle(_, _) | :set(_) | :loose_set(_) => false
+  match (@kind, @cell_in(record)) {
+    (_, some(:number(number))) => not number.is_finite()
+    (:grade(_, grades), some(:grade(grade))) => not is_blank_spec(grade) and not grades.has(grade)
+    else => false
   }
 }
 
-// Says that a value is what the field's function extracts from a record.
+// Says that a value is what the field finds in a record.
 spec fn Field.is_value_of(self, value: Value?, record: R) -> Bool {
   known = value else return @is_missing_in(record)
-  not @is_missing_in(record) and match (@kind, known) {
-    (:number(extract, _), :number(number)) =>
-      extract(record) is some(given) and identical(given, number)
-    (:category(extract), :category(label)) => extract(record) == label
-    (:grade(extract, grades), :grade(at)) =>
-      extract(record) is some(grade) and grades.find(grade) == at
-    (:cycle(extract, _), :cycle(step)) => extract(record) == step
-    (:set(extract), :set(set)) =>
-      extract(record) is some(given) and identical(set.sorted, labels.members_of(given))
-    (:loose_category(extract), :category(label)) =>
-      extract(record) is some(given) and reading_of(given) == label
-    (:loose_set(extract), :set(set)) => extract(record) is some(given)
-      and identical(set.sorted, labels.members_of(readings_of(given)))
+  cell = @cell_in(record) else return false
+  not @is_missing_in(record) and match (@kind, cell, known) {
+    (_, :number(given), :number(number)) => identical(given, number)
+    (_, :category(given), :category(label)) => given == label
+    (:grade(_, grades), :grade(given), :grade(at)) => grades.find(given) == at
+    (_, :cycle(given), :cycle(step)) => given == step
+    (_, :set(given), :set(set)) => identical(set.sorted, labels.members_of(given))
     else => false
   }
 }
@@ -285,26 +283,17 @@ spec fn Field.term_for(self, target: R, other: R) -> Term {
 }
 
 spec fn Field.similarity_for(self, x: R, y: R) -> F64? {
-  match @kind {
-    :number(extract, ruler) =>
-      F64(try ruler.similarity(try Finite.of(try extract(x)), try Finite.of(try extract(y))))
-    :category(extract) => if extract(x) == extract(y) { 1.0 } else { 0.0 }
-    :grade(extract, grades) => {
-      steps = ((try grades.find(try extract(x))) - (try grades.find(try extract(y)))).abs()
+  match (@kind, try @cell_in(x), try @cell_in(y)) {
+    (:number(_, ruler), :number(a), :number(b)) =>
+      F64(try ruler.similarity(try Finite.of(a), try Finite.of(b)))
+    (_, :category(a), :category(b)) => if a == b { 1.0 } else { 0.0 }
+    (:grade(_, grades), :grade(a), :grade(b)) => {
+      steps = ((try grades.find(a)) - (try grades.find(b))).abs()
       if steps == 0 { 1.0 } else { F64(grades.size - 1 - steps) / F64(grades.size - 1) }
     }
-    :cycle(extract, period) =>
-      cycle.similarity_at(cycle.shorter_way(try extract(x), try extract(y), period), period)
-    :set(extract) =>
-      labels.jaccard(labels.members_of(try extract(x)), labels.members_of(try extract(y)))
-    :loose_category(extract) => if reading_of(try extract(x)) == reading_of(try extract(y)) {
-      1.0
-    } else {
-      0.0
-    }
-    :loose_set(extract) => labels.jaccard(
-      labels.members_of(readings_of(try extract(x))),
-      labels.members_of(readings_of(try extract(y))),
-    )
+    (:cycle(_, period), :cycle(a), :cycle(b)) =>
+      cycle.similarity_at(cycle.shorter_way(a, b, period), period)
+    (_, :set(a), :set(b)) => labels.jaccard(labels.members_of(a), labels.members_of(b))
+    else => none
   }
 }
