@@ -126,7 +126,6 @@ fn Field.finite(self, number: F64, origin: Origin) -> Finite {
 
 fn Field.value_in(self, record: R, origin: Origin) -> Value? {
   claim fails == @is_bad_in(record)
-  claim if succeeds { (result is none) == @is_missing_in(record) }
   claim if succeeds { @is_value_of(result, record) }
 
   match @kind {
@@ -148,8 +147,6 @@ fn Field.value_in(self, record: R, origin: Origin) -> Value? {
 
 // This and Field.compare run for every field of every candidate, where a call costs a few percent.
 inline fn Field.term(self, target: Value?, other: Value?) -> Term {
-  claim result.weight == @weight
-  claim (result.finding is :missing(_)) == (target is none or other is none)
   claim every x: R {
     every y: R {
       if @is_value_of(target, x) and @is_value_of(other, y) { identical(result, @term_for(x, y)) }

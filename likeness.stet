@@ -153,34 +153,30 @@ pub fn Scale.span(self, name: Str) -> Span? {
 
 // Says how alike two records are, and why. They needn't be from the reference collection.
 pub fn Scale.compare(self, target: R, other: R) -> Comparison fails BadValue {
+  // These give the whole result. Each part shows its field's name and weight and what that kind's
+  // formula gives, and the rest follows from the weights and findings that the parts show.
   claim fails == (@has_bad_value(target) or @has_bad_value(other))
+  claim if succeeds { @are_parts_for(result.parts, target, other) }
+  claim if succeeds {
+    identical(result.coverage, gower.coverage_of(terms_shown(result.parts)))
+  }
+
+  claim if succeeds { follows_from_parts(result, @min_coverage) }
+
+  // This is short enough to prove a caller's guards.
   claim if succeeds { result.parts.size == @fields.size }
 
-  // Each part shows its field's name and weight, and what that kind's formula gives.
-  claim if succeeds { @are_parts_for(result.parts, target, other) }
+  // The rest put NOTES.md's rules plainly, so that a slip in the formulas above can't break them.
+  claim if succeeds and result.score is some(score) { 0.0 <= score <= 1.0 }
 
   // A gap in either record is reported, and earns nothing.
   claim if succeeds {
-    every at, field in @fields {
-      result.parts[at].weight == field.weight
-        and (result.parts[at].finding is :missing(_))
-          == (field.is_missing_in(target) or field.is_missing_in(other))
+    every at, part in result.parts {
+      (part.finding is :missing(_))
+          == (@fields[at].is_missing_in(target) or @fields[at].is_missing_in(other))
+        and (part.finding is :compared(_) or part.contribution == 0.0)
     }
   }
-
-  claim if succeeds {
-    every part in result.parts { part.finding is :compared(_) or part.contribution == 0.0 }
-  }
-
-  // The coverage counts only what was compared.
-  claim if succeeds { is_coverage_of(result.coverage, result.parts) }
-  claim if succeeds {
-    identical(result.coverage, gower.coverage_of(@terms_for(target, other)))
-  }
-
-  // The score and the contributions follow from the weights and findings that the parts show.
-  claim if succeeds { follows_from_parts(result, @min_coverage) }
-  claim if succeeds and result.score is some(score) { 0.0 <= score <= 1.0 }
 
   // However many gaps there are, a pair that agrees on nothing scores 0.
   claim if succeeds and result.score is some(score) {
@@ -200,12 +196,8 @@ pub fn Scale.compare(self, target: R, other: R) -> Comparison fails BadValue {
 
 fn Scale.values_in(self, record: R, origin: Origin) -> List<Value?> {
   claim fails == @has_bad_value(record)
-  claim if succeeds { result.size == @fields.size }
-  claim if succeeds {
-    every at, field in @fields { (result[at] is none) == field.is_missing_in(record) }
-  }
-
   claim if succeeds { @are_values_of(result, record) }
+  claim if succeeds { result.size == @fields.size }  // Guards need this as a short claim.
 
   @fields.map(field => field.value_in(record, origin))
 }
@@ -214,15 +206,7 @@ fn Scale.values_in(self, record: R, origin: Origin) -> List<Value?> {
 fn Scale.terms(self, target: [Value?], other: R, origin: Origin) -> List<Term> {
   require target.size == @fields.size
   claim fails == @has_bad_value(other)
-  claim if succeeds { result.size == @fields.size }
-  claim if succeeds {
-    every at, field in @fields {
-      result[at].weight == field.weight
-        and (result[at].finding is :missing(_))
-          == (target[at] is none or field.is_missing_in(other))
-    }
-  }
-
+  claim if succeeds { result.size == @fields.size }  // Guards need this as a short claim.
   claim if succeeds {
     every record: R {
       if @are_values_of(target, record) { identical(result, @terms_for(record, other)) }
@@ -249,7 +233,6 @@ fn Scale.terms(self, target: [Value?], other: R, origin: Origin) -> List<Term> {
 
 fn Scale.explain(self, terms: [Term]) -> Comparison {
   require terms.size == @fields.size
-  claim is_coverage_of(result.coverage, result.parts)
   claim identical(result.coverage, gower.coverage_of(terms))
   claim identical(terms_shown(result.parts), terms)
   claim follows_from_parts(result, @min_coverage)
@@ -264,10 +247,6 @@ fn Scale.explain(self, terms: [Term]) -> Comparison {
     contribution: if score is none { 0.0 } else { tally.contribution(terms[at]) },
   })
 
-  // The parts that a caller sees have the same sums as the terms that were tallied.
-  prove parts.sum(part => Int(part.weight)) == tally.total_weight
-  prove parts.sum(part => if part.finding is :compared(_) { Int(part.weight) } else { 0 })
-    == tally.compared_weight
   Comparison { score, coverage: tally.coverage(), parts }
 }
 
@@ -275,12 +254,6 @@ spec fn are_different(names: [Text]) -> Bool {
   every j in 0..names.size {
     every i in 0..j { names[i] != names[j] }
   }
-}
-
-spec fn is_coverage_of(coverage: F64, parts: [Part]) -> Bool {
-  compared = parts.sum(part => if part.finding is :compared(_) { Int(part.weight) } else { 0 })
-  total = parts.sum(part => Int(part.weight))
-  coverage == if compared == 0 { 0.0 } else { F64(compared) / F64(total) }
 }
 
 spec fn terms_shown(parts: [Part]) -> [Term] {
