@@ -59,23 +59,21 @@ fn Field.check_condition(self, condition: Condition, target: R) fails SearchErro
   if @value_in(target, :target) is none { fail SearchError.target_lacks(@name) }
 }
 
-// Returns the conditions that a candidate fails. `named` has the position of each one's field, and
-// `values` are the target's.
+// Returns the conditions that a candidate fails.
 fn Scale.failures(
   self,
   conditions: [Condition],
-  named: [Size],
-  values: [Value?],
-  reading: Reading,
+  field_positions: [Size],
+  pair: Pair,
   target: ProofOnly<R>,
   candidate: ProofOnly<R>,
 ) -> List<Failure> {
-  require named.size == conditions.size, named.all(at => at < @fields.size)
-  require values.size == @fields.size
-  require reading.values.size == @fields.size, reading.terms.size == @fields.size
-  spec is_consistent = (every i, condition in conditions { @field_named(condition) == named[i] })
-    and @are_values_of(values, target)
-    and @is_reading_of(reading, target, candidate)
+  require field_positions.size == conditions.size, field_positions.all(at => at < @fields.size)
+  require pair.values.size == @fields.size, pair.terms.size == @fields.size
+  spec is_consistent = (every i, condition in conditions {
+    @field_named(condition) == field_positions[i]
+  }) and @is_pair_of(pair, target, candidate)
+
   claim if is_consistent { @are_failures_of(result, conditions, target, candidate) }
 
   var failures = List<Failure>()
@@ -85,9 +83,10 @@ fn Scale.failures(
       @are_failures_of(failures, conditions[..i], target, candidate)
     }
 
-    at = named[i]
-    finding = reading.terms[at].finding
-    if @fields[at].shortfall(condition, values[at], reading.values[at], finding) is some(reason) {
+    at = field_positions[i]
+    values = pair.values[at]
+    finding = pair.terms[at].finding
+    if @fields[at].shortfall(condition, values.target, values.other, finding) is some(reason) {
       failures.push(Failure { condition: i, reason })
     }
   }

@@ -11,7 +11,7 @@ pub module
 // - no value of a type that has claims is built.
 must only panic explicitly
 
-part conditions, erasing, fields, ranking, search
+part conditions, erasing, fields, pair, ranking, search
 
 import ./blank { is_blank, is_blank_spec, unless_all_blank, unless_blank }
 import ./cycle
@@ -191,44 +191,9 @@ pub fn Scale.compare(self, target: R, other: R) -> Comparison fails BadValue {
         and result.coverage >= @min_coverage)
   }
 
-  @explain(@terms(@values_in(target, :target), other, :other))
-}
-
-fn Scale.values_in(self, record: R, origin: Origin) -> List<Value?> {
-  claim fails == @has_bad_value(record)
-  claim if succeeds { @are_values_of(result, record) }
-  claim if succeeds { result.size == @fields.size }  // Guards need this as a short claim.
-
-  @fields.map(field => field.value_in(record, origin))
-}
-
-// The target comes as its values, so that it can be read once for many comparisons.
-fn Scale.terms(self, target: [Value?], other: R, origin: Origin) -> List<Term> {
-  require target.size == @fields.size
-  claim fails == @has_bad_value(other)
-  claim if succeeds { result.size == @fields.size }  // Guards need this as a short claim.
-  claim if succeeds {
-    every record: R {
-      if @are_values_of(target, record) { identical(result, @terms_for(record, other)) }
-    }
-  }
-
-  var terms = List<Term>()
-  terms.reserve(@fields.size)
-  for at, field in @fields {
-    invariant terms.size == at
-    invariant every record: R {
-      if @are_values_of(target, record) {
-        every done in 0..at {
-          identical(terms[done], @fields[done].term_for(record, other))
-        }
-      }
-    }
-
-    terms.push(field.term(target[at], field.value_in(other, origin)))
-  }
-
-  terms
+  var pair = @read_target(target)
+  @read_other(edit pair, other, :other, proof_only(target))
+  @explain(pair.terms)
 }
 
 fn Scale.explain(self, terms: [Term]) -> Comparison {

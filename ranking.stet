@@ -108,19 +108,19 @@ pub fn Scale.rank(self, target: R, candidates: [R], limit: Size? = none) -> Rank
   Ranking { matches, incomparable }
 }
 
-// Makes matches of the best standings, as many as the limit allows. `values` are the target's.
+// Makes matches of the best standings, as many as the limit allows.
 fn Scale.best_matches(
   self,
   take standings: List<Standing>,
-  values: [Value?],
+  edit pair: Pair,
   candidates: [R],
   query: Query,
   target: ProofOnly<R>,
 ) -> List<Match> fails BadValue {
-  require values.size == @fields.size
+  require pair.values.size == @fields.size
   spec fates = @fates_of(target, candidates, query)
   spec order = query.order
-  spec is_consistent = @are_values_of(values, target)
+  spec is_consistent = @has_target(old pair, target)
     and are_at(old standings, positions_with(:ranked, fates))
     and every standing in old standings { @describes_standing(standing, target, candidates, order) }
 
@@ -169,6 +169,8 @@ fn Scale.best_matches(
   var matches = List<Match>()
   for at, standing in standings {
     invariant matches.size == at  // Every standing that was kept becomes a match.
+    invariant pair.values.size == @fields.size
+    invariant if is_consistent { @has_target(pair, target) }
     invariant if is_consistent {
       every done, found in matches { identical(found.place(order), standings[done].place()) }
     }
@@ -182,8 +184,8 @@ fn Scale.best_matches(
     // A plain index would have a guard that needs the long claims above.
     prove if is_consistent { position < candidates.size }  // So the panic below can't happen.
     candidate = candidates.get(position) else panic("a standing is that of a candidate")
-    Comparison { score: known, coverage, parts } =
-      @explain(@terms(values, candidate, :candidate(position)))
+    @read_other(edit pair, candidate, :candidate(position), target)
+    Comparison { score: known, coverage, parts } = @explain(pair.terms)
     prove if is_consistent { known is not none }  // So the panic below can't happen.
     score = known else panic("a candidate that had a score still has one")
     matches.push(Match { position, score, coverage, parts })

@@ -115,19 +115,19 @@ fn Scale.sift(self, target: R, candidates: [R], query: Query) -> SearchResult fa
   claim if succeeds { @are_best_of(result.matches, target, candidates, query) }
   claim if succeeds { result.total() == candidates.size }
 
-  values = @values_in(target, :target)
-  named = query.conditions.map(
+  var pair = @read_target(target)
+  field_positions = query.conditions.map(
     condition => @field_position(condition.field()) else panic("a condition names a field")
   )
 
   skip = Set.of(query.skip)
   floor = query.floor.map(level => rounded(level))
-  var reading = Reading { values: List.filled(@fields.size, none) }
   var skipped: Size = 0, under_floor: Size = 0
   var standings = List<Standing>(), incomparable = List<Incomparable>(), rejected = List<Rejected>()
   for position, candidate in candidates {
     // The counts and lists are right for the candidates so far. Each branch below proves its fate.
-    invariant reading.values.size == @fields.size
+    invariant pair.values.size == @fields.size
+    invariant @has_target(pair, target)
     invariant skipped + incomparable.size + rejected.size + under_floor + standings.size == position
     invariant every done in 0..position {
       query.skip.has(done) or not @has_bad_value(candidates[done])
@@ -154,8 +154,8 @@ fn Scale.sift(self, target: R, candidates: [R], query: Query) -> SearchResult fa
       continue
     }
 
-    @read(edit reading, values, candidate, :candidate(position), proof_only(target))
-    tally = Tally.of(reading.terms)
+    @read_other(edit pair, candidate, :candidate(position), proof_only(target))
+    tally = Tally.of(pair.terms)
     score = tally.score(@min_coverage) else {
       prove fates[position] == :incomparable
       incomparable.push(Incomparable { position, coverage: tally.coverage() })
@@ -164,7 +164,7 @@ fn Scale.sift(self, target: R, candidates: [R], query: Query) -> SearchResult fa
 
     prove @can_score(target, candidate)
     failures =
-      @failures(query.conditions, named, values, reading, proof_only(target), proof_only(candidate))
+      @failures(query.conditions, field_positions, pair, proof_only(target), proof_only(candidate))
     if not failures.is_empty() {
       prove fates[position] == :rejected
       rejected.push(Rejected { position, failures })
@@ -184,7 +184,7 @@ fn Scale.sift(self, target: R, candidates: [R], query: Query) -> SearchResult fa
   }
 
   ranked = standings.size
-  matches = @best_matches(standings, values, candidates, query, proof_only(target))
+  matches = @best_matches(standings, edit pair, candidates, query, proof_only(target))
   SearchResult {
     skipped,
     incomparable,
@@ -193,43 +193,6 @@ fn Scale.sift(self, target: R, candidates: [R], query: Query) -> SearchResult fa
     beyond_limit: ranked - matches.size,
     matches,
   }
-}
-
-// A candidate's value for each field, and the term that it gives against the target's. The
-// conditions need both. A search fills the same one for every candidate, to save allocating.
-type Reading { values: List<Value?> = [], terms: List<Term> = [] }
-
-// `values` are the target's.
-fn Scale.read(
-  self,
-  edit reading: Reading,
-  values: [Value?],
-  candidate: R,
-  origin: Origin,
-  target: ProofOnly<R>,
-) {
-  require values.size == @fields.size, reading.values.size == @fields.size
-  claim fails == @has_bad_value(candidate)
-  claim if succeeds {
-    reading.values.size == @fields.size and reading.terms.size == @fields.size
-  }
-
-  claim if succeeds and @are_values_of(values, target) {
-    @is_reading_of(reading, target, candidate)
-  }
-
-  reading.terms.clear()
-  for at, field in @fields {
-    invariant reading.terms.size == at and reading.values.size == @fields.size
-
-    reading.values[at] = field.value_in(candidate, origin)
-    reading.terms.push(field.term(values[at], reading.values[at]))
-  }
-}
-
-spec fn Scale.is_reading_of(self, reading: Reading, target: R, candidate: R) -> Bool {
-  @are_values_of(reading.values, candidate)
-    and identical(reading.terms, @terms_for(target, candidate))
 }
 
 // What becomes of a candidate before the limit is applied.
