@@ -11,7 +11,7 @@ pub module
 // - no value of a type that has claims is built.
 must only panic explicitly
 
-part conditions, erasing, fields, pair, ranking, search
+part conditions, erasing, fields, matches, pair, ranking, search, sifting
 
 import ./blank { is_blank, is_blank_spec, unless_all_blank, unless_blank }
 import ./cycle

@@ -1,0 +1,229 @@
+// What becomes of each candidate. Ranking and searching both do their work here, and make their
+// promises in the terms that are defined here.
+
+part of likeness
+
+// Each candidate is in the first of these that fits it. The matches are best first, and the other
+// lists are in the candidates' order.
+pub data SearchResult {
+  skipped: Size,
+  incomparable: List<Incomparable>,
+  rejected: List<Rejected>,
+  under_floor: Size,
+  beyond_limit: Size,
+  matches: List<Match>,
+}
+
+// A candidate that shares too little with the target. Scale.compare says which fields are lacking.
+pub data Incomparable { position: Size, coverage: F64 }
+
+// A search's options. The defaults give a plain ranking.
+data Query {
+  conditions: [Condition] = [],
+  skip: [Int] = [],
+  order: Order = :by_score,
+  floor: F64? = none,
+  limit: Size? = none,
+}
+
+// Carries out a query that makes sense.
+fn Scale.sift(self, target: R, candidates: [R], query: Query) -> SearchResult fails BadValue {
+  spec fates = @fates_of(target, candidates, query)
+  claim fails == @reads_bad_value(target, candidates, query.skip)
+  claim if succeeds { @are_left_out_by(result, target, candidates, query) }
+  claim if succeeds { @are_best_of(result.matches, target, candidates, query) }
+  claim if succeeds { result.total() == candidates.size }
+
+  var pair = @read_target(target)
+  field_positions = query.conditions.map(
+    condition => @field_position(condition.field()) else panic("a condition names a field")
+  )
+
+  skip = Set.of(query.skip)
+  floor = query.floor.map(level => rounded(level))
+  var skipped: Size = 0, under_floor: Size = 0
+  var standings = List<Standing>(), incomparable = List<Incomparable>(), rejected = List<Rejected>()
+  for position, candidate in candidates {
+    // The counts and lists are right for the candidates so far. Each branch below proves its fate.
+    invariant pair.values.size == @fields.size
+    invariant @has_target(pair, target)
+    invariant skipped + incomparable.size + rejected.size + under_floor + standings.size == position
+    invariant every done in 0..position {
+      query.skip.has(done) or not @has_bad_value(candidates[done])
+    }
+
+    invariant skipped == positions_with(:skipped, fates[..position]).size
+    invariant under_floor == positions_with(:under_floor, fates[..position]).size
+    invariant incomparable.map(thin => thin.position)
+      == positions_with(:incomparable, fates[..position])
+    invariant rejected.map(out => out.position) == positions_with(:rejected, fates[..position])
+    invariant are_at(standings, positions_with(:ranked, fates[..position]))
+    invariant every thin in incomparable { @describes_thin(thin, target, candidates) }
+    invariant every out in rejected {
+      @describes_rejected(out, target, candidates, query.conditions)
+    }
+
+    invariant every standing in standings {
+      @describes_standing(standing, target, candidates, query.order)
+    }
+
+    if skip.has(position) {
+      prove fates[position] == :skipped
+      skipped += 1
+      continue
+    }
+
+    @read_other(edit pair, candidate, :candidate(position), proof_only(target))
+    tally = Tally.of(pair.terms)
+    score = tally.score(@min_coverage) else {
+      prove fates[position] == :incomparable
+      incomparable.push(Incomparable { position, coverage: tally.coverage() })
+      continue
+    }
+
+    prove @can_score(target, candidate)
+    failures =
+      @failures(query.conditions, field_positions, pair, proof_only(target), proof_only(candidate))
+    if not failures.is_empty() {
+      prove fates[position] == :rejected
+      rejected.push(Rejected { position, failures })
+      continue
+    }
+
+    standing = Standing.of(position, tally, score, query.order)
+    prove identical(standing.place(), @place_for(position, target, candidate, query.order))
+    if floor is some(lowest) and standing.figure < lowest {
+      prove fates[position] == :under_floor
+      under_floor += 1
+    } else {
+      prove fates[position] == :ranked
+      prove @describes_standing(standing, target, candidates, query.order)
+      standings.push(standing)
+    }
+  }
+
+  ranked = standings.size
+  matches = @best_matches(standings, edit pair, candidates, query, proof_only(target))
+  SearchResult {
+    skipped,
+    incomparable,
+    rejected,
+    under_floor,
+    beyond_limit: ranked - matches.size,
+    matches,
+  }
+}
+
+// What becomes of a candidate before the limit is applied.
+spec type Fate = skipped | incomparable | rejected | under_floor | ranked
+
+// The first that fits, as the README lists them.
+spec fn Scale.fate_of(self, position: Int, target: R, candidate: R, query: Query) -> Fate {
+  if query.skip.has(position) { return :skipped }
+  if not @can_score(target, candidate) { return :incomparable }
+  if not @meets_all(query.conditions, target, candidate) { return :rejected }
+  figure = @place_for(position, target, candidate, query.order).figure
+  if query.floor is some(floor) and figure < rounded_spec(floor) { :under_floor } else { :ranked }
+}
+
+spec fn Scale.fates_of(self, target: R, candidates: [R], query: Query) -> [Fate] {
+  opaque
+
+  claim result.size == candidates.size
+  claim every position, fate in result {
+    fate == @fate_of(position, target, candidates[position], query)
+  }
+
+  range_list(0, candidates.size)
+    .map(position => @fate_of(position, target, candidates[position], query))
+}
+
+// The positions of the candidates that have one fate, once each and in order.
+spec fn positions_with(fate: Fate, fates: [Fate]) -> [Int] {
+  claim every position in result { 0 <= position < fates.size and fates[position] == fate }
+  claim every position in 0..fates.size { fates[position] != fate or result.has(position) }
+  claim every j, later in result {
+    every i in 0..j { result[i] < later }
+  }
+
+  last = fates.last() else return []
+  earlier = positions_with(fate, fates[..fates.size - 1])
+  if last == fate { earlier + [fates.size - 1] } else { earlier }
+}
+
+spec fn Scale.reads_bad_value(self, target: R, candidates: [R], skip: [Int]) -> Bool {
+  @has_bad_value(target) or any position, candidate in candidates {
+    not skip.has(position) and @has_bad_value(candidate)
+  }
+}
+
+spec fn SearchResult.total(self) -> Int {
+  @skipped + @incomparable.size + @rejected.size + @under_floor + @beyond_limit + @matches.size
+}
+
+// Of the candidates that get through, the matches are as many as the limit allows, in order and
+// once each, and whoever is left out comes after them all.
+spec fn Scale.are_best_of(
+  self,
+  matches: [Match],
+  target: R,
+  candidates: [R],
+  query: Query,
+) -> Bool {
+  fates = @fates_of(target, candidates, query)
+  count = positions_with(:ranked, fates).size
+  order = query.order
+  matches.size == (if query.limit is some(limit) { min(limit, count) } else { count })
+    and (every found in matches {
+      @describes_match(found, target, candidates) and fates[found.position] == :ranked
+    })
+    and (every j, later in matches {
+      every i in 0..j {
+        comes_before(matches[i].place(order), later.place(order))
+          and matches[i].position != later.position
+      }
+    })
+    and every position, candidate in candidates {
+      fates[position] != :ranked
+        or (any found in matches { found.position == position })
+        or every found in matches {
+          comes_before(found.place(order), @place_for(position, target, candidate, order))
+        }
+    }
+}
+
+// Each count and list of the candidates that aren't matches has just those that belong in it.
+spec fn Scale.are_left_out_by(
+  self,
+  result: SearchResult,
+  target: R,
+  candidates: [R],
+  query: Query,
+) -> Bool {
+  fates = @fates_of(target, candidates, query)
+  result.skipped == positions_with(:skipped, fates).size
+    and result.incomparable.map(thin => thin.position) == positions_with(:incomparable, fates)
+    and result.rejected.map(out => out.position) == positions_with(:rejected, fates)
+    and result.under_floor == positions_with(:under_floor, fates).size
+    and result.beyond_limit == positions_with(:ranked, fates).size - result.matches.size
+    and (every thin in result.incomparable { @describes_thin(thin, target, candidates) })
+    and every out in result.rejected {
+      @describes_rejected(out, target, candidates, query.conditions)
+    }
+}
+
+spec fn Scale.describes_thin(self, thin: Incomparable, target: R, candidates: [R]) -> Bool {
+  thin.position < candidates.size
+    and identical(thin.coverage, gower.coverage_of(@terms_for(target, candidates[thin.position])))
+}
+
+spec fn Scale.describes_rejected(
+  self,
+  out: Rejected,
+  target: R,
+  candidates: [R],
+  conditions: [Condition],
+) -> Bool {
+  out.position < candidates.size
+    and @are_failures_of(out.failures, conditions, target, candidates[out.position])
+}
