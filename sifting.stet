@@ -202,14 +202,26 @@ spec fn Scale.are_left_out_by(
 ) -> Bool {
   fates = @fates_of(target, candidates, query)
   result.skipped == positions_with(:skipped, fates).size
-    and result.incomparable.map(thin => thin.position) == positions_with(:incomparable, fates)
+    and @are_incomparable_of(result.incomparable, target, candidates, query)
     and result.rejected.map(out => out.position) == positions_with(:rejected, fates)
     and result.under_floor == positions_with(:under_floor, fates).size
     and result.beyond_limit == positions_with(:ranked, fates).size - result.matches.size
-    and (every thin in result.incomparable { @describes_thin(thin, target, candidates) })
     and every out in result.rejected {
       @describes_rejected(out, target, candidates, query.conditions)
     }
+}
+
+// The list has just the incomparable candidates, in order, each with its own coverage.
+spec fn Scale.are_incomparable_of(
+  self,
+  listed: [Incomparable],
+  target: R,
+  candidates: [R],
+  query: Query,
+) -> Bool {
+  fates = @fates_of(target, candidates, query)
+  listed.map(thin => thin.position) == positions_with(:incomparable, fates)
+    and every thin in listed { @describes_thin(thin, target, candidates) }
 }
 
 spec fn Scale.describes_thin(self, thin: Incomparable, target: R, candidates: [R]) -> Bool {
