@@ -33,115 +33,14 @@ fn Standing.of(position: Size, tally: Tally, score: Similarity, order: Order) ->
   Standing { position, figure, coverage: tally.coverage() }
 }
 
-// Makes matches of the best standings, as many as the limit allows.
-fn Scale.best_matches(
-  self,
-  take standings: List<Standing>,
-  edit pair: Pair,
-  candidates: [R],
-  query: Query,
-  target: ProofOnly<R>,
-) -> List<Match> fails BadValue {
-  require pair.values.size == @fields.size
-  spec fates = @fates_of(target, candidates, query)
-  spec order = query.order
-  spec is_consistent = @has_target(old pair, target)
-    and are_at(old standings, positions_with(:ranked, fates))
-    and every standing in old standings { @describes_standing(standing, target, candidates, order) }
-
-  claim if is_consistent { succeeds }
-  claim if succeeds { result.size <= old standings.size }
-  claim if is_consistent and succeeds { @are_best_of(result, target, candidates, query) }
-
-  spec ranked = standings
-  prove if is_consistent {
-    every position, fate in fates {
-      fate != :ranked or any standing in ranked { standing.position == position }
-    }
-  }
-
-  keep_best(edit standings, query.limit else standings.size)
-
-  // What keep_best says of the standings that it dropped is true of their candidates.
-  prove if is_consistent {
-    every standing in ranked {
-      (any kept in standings { kept.position == standing.position }) or every kept in standings {
-        comes_before(
-          kept.place(),
-          @place_for(standing.position, target, candidates[standing.position], order),
-        )
-      }
-    }
-  }
-
-  prove if is_consistent {
-    every position, candidate in candidates {
-      if fates[position] == :ranked {
-        (any kept in standings { kept.position == position }) or every kept in standings {
-          comes_before(kept.place(), @place_for(position, target, candidate, order))
-        }
-      }
-    }
-  }
-
-  prove if is_consistent {
-    every kept in standings {
-      @describes_standing(kept, target, candidates, order) and fates[kept.position] == :ranked
-    }
-  }
-
-  // Reading the best again costs less than keeping the parts of every candidate.
-  var matches = List<Match>()
-  for at, standing in standings {
-    invariant matches.size == at  // Every standing that was kept becomes a match.
-    invariant pair.values.size == @fields.size
-    invariant if is_consistent { @has_target(pair, target) }
-    invariant if is_consistent {
-      every done, found in matches { identical(found.place(order), standings[done].place()) }
-    }
-
-    invariant if is_consistent {
-      every found in matches { @describes_match(found, target, candidates) }
-    }
-
-    position = standing.position
-
-    // A plain index would have a guard that needs the long claims above.
-    prove if is_consistent { position < candidates.size }  // So the panic below can't happen.
-    candidate = candidates.get(position) else panic("a standing is that of a candidate")
-    @read_other(edit pair, candidate, :candidate(position), target)
-    Comparison { score: known, coverage, parts } = @explain(pair.terms)
-    prove if is_consistent { known is not none }  // So the panic below can't happen.
-    score = known else panic("a candidate that had a score still has one")
-    matches.push(Match { position, score, coverage, parts })
-  }
-
-  matches
-}
-
+// Puts the standings in order, and drops those beyond the limit.
 fn keep_best(edit standings: List<Standing>, limit: Size) {
-  spec was_by_position = is_by_position(old standings)
   claim standings.size == min(limit, old standings.size)
   claim every kept in standings {
     any standing in old standings { identical(standing, kept) }
   }
 
-  claim if was_by_position {
-    every j, later in standings {
-      every i in 0..j {
-        comes_before(standings[i].place(), later.place())
-          and standings[i].position != later.position
-      }
-    }
-  }
-
-  // Nobody who was dropped beats anybody who was kept.
-  claim if was_by_position {
-    every standing in old standings {
-      (any kept in standings { identical(kept, standing) })
-        or every kept in standings { comes_before(kept.place(), standing.place()) }
-    }
-  }
+  claim if is_by_position(old standings) { are_first_among(standings, old standings) }
 
   standings.sort_with(is_better)
   standings.truncate(limit)
@@ -150,6 +49,68 @@ fn keep_best(edit standings: List<Standing>, limit: Size) {
 // The sort is stable, so candidates that tie on both counts stay in their order.
 fn is_better(a: Standing, b: Standing) -> Bool {
   a.figure > b.figure or (a.figure == b.figure and a.coverage > b.coverage)
+}
+
+// Reading the best again costs less than keeping the parts of every candidate.
+fn Scale.matches_for(
+  self,
+  standings: [Standing],
+  edit pair: Pair,
+  candidates: [R],
+  target: ProofOnly<R>,
+) -> List<Match> fails BadValue {
+  require pair.values.size == @fields.size
+
+  // This isn't a `proved require`, which a caller's release would have to prove again.
+  spec are_ready = @has_target(old pair, target)
+    and every standing in standings { @has_score_at(standing.position, target, candidates) }
+  claim if are_ready {
+    succeeds and @are_matches_for(result, standings, target, candidates)
+  }
+
+  claim if succeeds { result.size == standings.size }  // Guards need this as a short claim.
+
+  var matches = List<Match>()
+  for at, standing in standings {
+    invariant matches.size == at and pair.values.size == @fields.size
+    invariant if are_ready {
+      @has_target(pair, target) and @are_matches_for(matches, standings[..at], target, candidates)
+    }
+
+    matches.push(@match_at(standing.position, edit pair, candidates, target))
+  }
+
+  matches
+}
+
+fn Scale.match_at(
+  self,
+  position: Size,
+  edit pair: Pair,
+  candidates: [R],
+  target: ProofOnly<R>,
+) -> Match fails BadValue {
+  require pair.values.size == @fields.size
+
+  // This isn't a `proved require` either.
+  spec is_ready = @has_target(old pair, target) and @has_score_at(position, target, candidates)
+  claim if is_ready {
+    succeeds
+      and @has_target(pair, target)
+      and result.position == position
+      and @describes_match(result, target, candidates)
+  }
+
+  claim if succeeds { pair.values.size == @fields.size }  // Guards need this as a short claim.
+
+  // A plain index would have a guard that needs long claims.
+  prove if is_ready { position < candidates.size }  // So the panic below can't happen.
+  candidate = candidates.get(position) else panic("a standing is that of a candidate")
+  @read_other(edit pair, candidate, :candidate(position), target)
+  Comparison { score: known, coverage, parts } = @explain(pair.terms)
+  prove if is_ready { known is not none }  // So the panic below can't happen.
+  score = known else panic("a candidate that had a score still has one")
+  Match { position, score, coverage, parts }
 }
 
 // Figures, similarities, levels and floors are rounded before they're compared, so that a last bit
@@ -196,6 +157,12 @@ spec fn Scale.is_place_of(self, place: Place, target: R, candidate: R, order: Or
     and identical(place, @place_for(place.position, target, candidate, order))
 }
 
+spec fn Scale.has_score_at(self, position: Size, target: R, candidates: [R]) -> Bool {
+  position < candidates.size
+    and not @has_bad_value(candidates[position])
+    and @can_score(target, candidates[position])
+}
+
 spec fn Scale.describes_standing(
   self,
   standing: Standing,
@@ -203,8 +170,7 @@ spec fn Scale.describes_standing(
   candidates: [R],
   order: Order,
 ) -> Bool {
-  standing.position < candidates.size
-    and not @has_bad_value(candidates[standing.position])
+  @has_score_at(standing.position, target, candidates)
     and @is_place_of(standing.place(), target, candidates[standing.position], order)
 }
 
@@ -218,6 +184,31 @@ spec fn Scale.describes_match(self, found: Match, target: R, candidates: [R]) ->
       Comparison { score: found.score, coverage: found.coverage, parts: found.parts },
       @min_coverage,
     )
+}
+
+spec fn Scale.are_matches_for(
+  self,
+  matches: [Match],
+  standings: [Standing],
+  target: R,
+  candidates: [R],
+) -> Bool {
+  matches.size == standings.size and every at, found in matches {
+    found.position == standings[at].position and @describes_match(found, target, candidates)
+  }
+}
+
+// Those that were kept are in order and once each, and nobody who was dropped beats any of them.
+spec fn are_first_among(kept: [Standing], all: [Standing]) -> Bool {
+  (every j, later in kept {
+    every i in 0..j {
+      comes_before(kept[i].place(), later.place()) and kept[i].position != later.position
+    }
+  })
+    and every standing in all {
+      (any best in kept { identical(best, standing) })
+        or every best in kept { comes_before(best.place(), standing.place()) }
+    }
 }
 
 spec fn rounded_spec(figure: F64) -> F64 {

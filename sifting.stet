@@ -102,8 +102,11 @@ fn Scale.sift(self, target: R, candidates: [R], query: Query) -> SearchResult fa
     }
   }
 
+  spec all = standings
   ranked = standings.size
-  matches = @best_matches(standings, edit pair, candidates, query, proof_only(target))
+  keep_best(edit standings, query.limit else ranked)
+  matches = @matches_for(standings, edit pair, candidates, proof_only(target))
+  proof best_standings_give_best_matches(self, target, candidates, query, all, standings, matches)
   SearchResult {
     skipped,
     incomparable,
@@ -238,4 +241,59 @@ spec fn Scale.describes_rejected(
 ) -> Bool {
   out.position < candidates.size
     and @are_failures_of(out.failures, conditions, target, candidates[out.position])
+}
+
+// What keep_best says of the standings is true of their candidates and their matches.
+proof fn best_standings_give_best_matches<R>(
+  scale: Scale<R>,
+  target: R,
+  candidates: [R],
+  query: Query,
+  all: [Standing],
+  kept: [Standing],
+  matches: [Match],
+) {
+  spec fates = scale.fates_of(target, candidates, query)
+  spec order = query.order
+
+  require are_at(all, positions_with(:ranked, fates))
+  require every standing in all {
+    scale.describes_standing(standing, target, candidates, order)
+  }
+
+  require kept.size == min(query.limit else all.size, all.size), are_first_among(kept, all)
+  require every best in kept {
+    any standing in all { identical(standing, best) }
+  }
+
+  require scale.are_matches_for(matches, kept, target, candidates)
+
+  claim scale.are_best_of(matches, target, candidates, query)
+
+  prove every position, fate in fates {
+    fate != :ranked or any standing in all { standing.position == position }
+  }
+
+  prove every standing in all {
+    (any best in kept { best.position == standing.position }) or every best in kept {
+      comes_before(
+        best.place(),
+        scale.place_for(standing.position, target, candidates[standing.position], order),
+      )
+    }
+  }
+
+  prove every position, candidate in candidates {
+    if fates[position] == :ranked {
+      (any best in kept { best.position == position }) or every best in kept {
+        comes_before(best.place(), scale.place_for(position, target, candidate, order))
+      }
+    }
+  }
+
+  prove every best in kept {
+    scale.describes_standing(best, target, candidates, order) and fates[best.position] == :ranked
+  }
+
+  prove every at, found in matches { identical(found.place(order), kept[at].place()) }
 }
