@@ -70,23 +70,21 @@ fn Scale.failures(
 ) -> List<Failure> {
   require field_positions.size == conditions.size, field_positions.all(at => at < @fields.size)
   require pair.values.size == @fields.size, pair.terms.size == @fields.size
-  spec is_consistent = (every i, condition in conditions {
-    @field_named(condition) == field_positions[i]
-  }) and @is_pair_of(pair, target, candidate)
 
-  claim if is_consistent { @are_failures_of(result, conditions, target, candidate) }
+  // This isn't a `proved require`, which a caller's release would have to prove again.
+  spec is_ready =
+    @are_field_positions_of(field_positions, conditions) and @is_pair_of(pair, target, candidate)
+  claim if is_ready { @are_failures_of(result, conditions, target, candidate) }
 
   var failures = List<Failure>()
   for i, condition in conditions {
     // The list is right for the conditions so far.
-    invariant if is_consistent {
+    invariant if is_ready {
       @are_failures_of(failures, conditions[..i], target, candidate)
     }
 
     at = field_positions[i]
-    values = pair.values[at]
-    finding = pair.terms[at].finding
-    if @fields[at].shortfall(condition, values.target, values.other, finding) is some(reason) {
+    if @fields[at].shortfall(condition, pair.values[at], pair.terms[at]) is some(reason) {
       failures.push(Failure { condition: i, reason })
     }
   }
@@ -94,29 +92,23 @@ fn Scale.failures(
   failures
 }
 
-// Returns none if the candidate meets the condition. The finding is that of the two values.
-fn Field.shortfall(
-  self,
-  condition: Condition,
-  target: Value?,
-  candidate: Value?,
-  finding: Finding,
-) -> Shortfall? {
+// Returns none if the candidate meets the condition. The term is that of the two values.
+fn Field.shortfall(self, condition: Condition, values: Values, term: Term) -> Shortfall? {
   claim every x: R {
     every y: R {
-      if @is_value_of(target, x)
-          and @is_value_of(candidate, y)
-          and identical(finding, @term_for(x, y).finding) {
+      if @is_value_of(values.target, x)
+          and @is_value_of(values.other, y)
+          and identical(term, @term_for(x, y)) {
         result == @shortfall_for(condition, x, y)
       }
     }
   }
 
-  value = candidate else return :missing
-  is_met = match (condition, @kind, target, value) {
+  value = values.other else return :missing
+  is_met = match (condition, @kind, values.target, value) {
     (:present(_), _, _, _) => true
     (:alike(_, level), _, _, _) =>
-      finding is :compared(similarity) and rounded(similarity) >= rounded(level)
+      term.finding is :compared(similarity) and rounded(similarity) >= rounded(level)
     (:within(_, amount), _, some(:number(a)), :number(b)) => spans.is_within(a, b, amount)
     (:within(_, amount), _, some(:grade(a)), :grade(b)) => is_at_most((a - b).abs(), amount)
     (:within(_, amount), :cycle(_, period), some(:cycle(a)), :cycle(b)) =>
@@ -181,6 +173,11 @@ spec fn Field.is_within_for(self, x: R, y: R, amount: F64) -> Bool? {
 
 spec fn Scale.field_named(self, condition: Condition) -> Int? {
   @fields.find_where(field => field.name == condition.field())
+}
+
+spec fn Scale.are_field_positions_of(self, positions: [Size], conditions: [Condition]) -> Bool {
+  positions.size == conditions.size
+    and every i, condition in conditions { @field_named(condition) == positions[i] }
 }
 
 spec fn Scale.shortfall_for(self, condition: Condition, target: R, candidate: R) -> Shortfall? {

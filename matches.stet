@@ -92,7 +92,7 @@ fn Scale.match_at(
 ) -> Match fails BadValue {
   require pair.values.size == @fields.size
 
-  // This isn't a `proved require` either.
+  // This isn't a `proved require`, for the reason that matches_for gives.
   spec is_ready = @has_target(old pair, target) and @has_score_at(position, target, candidates)
   claim if is_ready {
     succeeds
