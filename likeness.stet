@@ -11,7 +11,10 @@ pub module
 // - no value of a type that has claims is built.
 must only panic explicitly
 
-part conditions, erasing, fields, matches, pair, ranking, search, sifting
+// ranking.stet and search.stet each have one call. Both make their promises in the terms of
+// fates.stet, and leave the work to sifting.stet. That reads each candidate (pair.stet and
+// fields.stet), tests it (conditions.stet) and orders those that are left (matches.stet).
+part conditions, erasing, fates, fields, matches, pair, ranking, search, sifting
 
 import ./blank { is_blank, is_blank_spec, unless_all_blank, unless_blank }
 import ./cycle
@@ -251,11 +254,6 @@ spec fn Scale.has_bad_value(self, record: R) -> Bool {
   opaque
 
   any field in @fields { field.is_bad_in(record) }
-}
-
-spec fn Scale.are_values_of(self, values: [Value?], record: R) -> Bool {
-  values.size == @fields.size
-    and every at, field in @fields { field.is_value_of(values[at], record) }
 }
 
 spec fn Scale.terms_for(self, target: R, other: R) -> [Term] {

@@ -231,11 +231,6 @@ spec fn comes_before(a: Place, b: Place) -> Bool {
   a.position < b.position
 }
 
-spec fn are_at(standings: [Standing], positions: [Int]) -> Bool {
-  standings.size == positions.size
-    and every at, standing in standings { standing.position == positions[at] }
-}
-
 spec fn is_by_position(standings: [Standing]) -> Bool {
   every j, later in standings {
     every i in 0..j { standings[i].position < later.position }

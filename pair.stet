@@ -42,6 +42,11 @@ inline fn Scale.read_other(self, edit pair: Pair, other: R, origin: Origin, targ
   }
 }
 
+spec fn Scale.are_values_of(self, values: [Value?], record: R) -> Bool {
+  values.size == @fields.size
+    and every at, field in @fields { field.is_value_of(values[at], record) }
+}
+
 spec fn Scale.has_target(self, pair: Pair, target: R) -> Bool {
   @are_values_of(pair.values.map(values => values.target), target)
 }
