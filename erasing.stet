@@ -28,10 +28,6 @@ pub proof fn erasing_never_helps<R>(
 
   thin_terms = scale.terms_for(target, erased)
   full_terms = scale.terms_for(target, full)
-  prove every at, field in scale.fields {
-    identical(thin_terms[at], field.term_for(target, erased))
-      and identical(full_terms[at], field.term_for(target, full))
-  }
 
   // Erasing only opens gaps, which can't raise the least or the coverage.
   prove gower.is_thinned(thin_terms, full_terms)

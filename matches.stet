@@ -72,7 +72,6 @@ fn Scale.matches_for(
 
   var matches = List<Match>()
   for at, standing in standings {
-    invariant matches.size == at and pair.values.size == @fields.size
     invariant if are_ready {
       @has_target(pair, target) and @are_matches_for(matches, standings[..at], target, candidates)
     }

@@ -50,12 +50,8 @@ inline fn Scale.sort_into_piles(self, target: R, candidates: [R], query: Query) 
   var pair = @read_target(target), piles = Piles {}
   sieve = @sieve_for(query)
   for position in 0..candidates.size {
-    invariant pair.values.size == @fields.size
-    invariant piles.total() == position
-    invariant piles.follow(fates[..position])
-    invariant @describes_piles(piles, target, candidates, query)
-    invariant @has_target(pair, target)
-    invariant not @reads_bad_value(target, candidates[..position], query.skip)
+    // The piles are right for the candidates so far.
+    invariant piles.follow(fates[..position]) and @describes_piles(piles, target, candidates, query)
 
     piles.add(@verdict_on(position, candidates, edit pair, query, sieve, proof_only(target)))
   }
@@ -230,15 +226,6 @@ proof fn best_standings_give_best_matches<R>(
 
   prove every position, fate in fates {
     fate != :ranked or any standing in all { standing.position == position }
-  }
-
-  prove every standing in all {
-    (any best in kept { best.position == standing.position }) or every best in kept {
-      comes_before(
-        best.place(),
-        scale.place_for(standing.position, target, candidates[standing.position], order),
-      )
-    }
   }
 
   prove every position, candidate in candidates {
