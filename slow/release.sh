@@ -24,15 +24,6 @@ release() (
   out/main | diff printed -
 )
 
-# Prints README.md's Nth block in a language.
-readme() {
-  awk -v fence="\`\`\`$1" -v n="$2" '
-    $0 == "```" { inside = 0 }
-    inside { print }
-    $0 == fence && ++seen == n { inside = 1 }
-  ' "$package/README.md"
-}
-
 # A caller's release takes none of the package's claims on trust, and may not find the proof of a
 # long one for its own types. So no guard in generic code may need more than a short claim. If one
 # does, the verdict goes on to say that it's left for `stet prove`.
@@ -44,14 +35,24 @@ stet new guards tool empty > /dev/null
   grep -qx 'check: passed\.' report || { cat report; exit 1; }
 )
 
-readme stet 1 | release first
-readme text 1 | diff - first/printed
+# Every stet block in README.md is a whole program, and the text block after it is what it prints.
+mkdir readme
+awk '
+  $0 == "```" { file = "" }
+  file { print > file }
+  $0 == "```stet" { file = "readme/example" ++count ".stet" }
+  $0 == "```text" { file = "readme/example" count ".text" }
+' "$package/README.md"
 
-{ readme stet 1 | sed '$d'; readme stet 2 | sed 's/^./  &/'; echo '}'; } | release search
-{ readme text 1; readme text 2; } | diff - search/printed
+for source in readme/*.stet; do
+  name=$(basename "$source" .stet)
+  release "$name" < "$source"
+  diff "readme/$name.text" "$name/printed"
+done
 
-readme stet 3 | release loose
-readme text 3 | diff - loose/printed
+for use in '.rank(' '.search(' '.compare(' 'loose: true'; do
+  grep -qF "$use" readme/*.stet || { echo "No example in README.md has $use"; exit 1; }
+done
 
 sed 's|^import likeness|import vendor/likeness|' "$package/demo/main.stet" | release demo
 

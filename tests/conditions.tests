@@ -86,6 +86,14 @@ test "a similarity and a level are both rounded to twelve places" {
   expect result.matches.size == count and result.rejected.size == 1 - count
 }
 
+test "where values are far larger than the span, units can decide a condition at its level" {
+  conditions: List<Condition> = [:alike("size", 0.9)]
+  dollars = number_scale([], Span { low: 100_000.0, high: 100_001.0 })
+  expect positions(dollars.search(100_000.2, [100_000.1, 100_000.3], conditions)) == [0]
+  cents = number_scale([], Span { low: 10_000_000.0, high: 10_000_100.0 })
+  expect positions(cents.search(10_000_020.0, [10_000_010.0, 10_000_030.0], conditions)) == [0, 1]
+}
+
 test "within needs no span and allows for rounding, but alike needs one" {
   spanless = likeness.fit([Field.number("area", area), Field.category("style", style)], [])
   one = House { ..target, area: 1.0 }
