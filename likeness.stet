@@ -8,7 +8,7 @@ pub module
 // functions, where a long proof may fail. So in generic code:
 // - a guard needs only short claims, such as one that's just a size;
 // - no call has a `proved require`, and a helper's claims say `if` instead;
-// - no value of a type that has claims is built.
+// - no value of a type that has claims is built, or copied by a `spec` line.
 must only panic explicitly
 
 // ranking.stet and search.stet each have one call. Both make their promises in the terms of

@@ -10,15 +10,9 @@ fn Scale.sift(self, target: R, candidates: [R], query: Query) -> SearchResult fa
   claim if succeeds { result.total() == candidates.size }
 
   var (piles, pair) = @sort_into_piles(target, candidates, query)
-  spec all = piles.standings
-  ranked = piles.standings.size
-  keep_best(edit piles.standings, query.limit else ranked)
-  matches = @matches_for(piles.standings, edit pair, candidates, proof_only(target))
-  proof best_standings_give_best_matches(
-    self, target, candidates, query, all, piles.standings, matches,
-  )
-
-  Piles { skipped, incomparable, rejected, under_floor, .. } = take piles
+  Piles { skipped, incomparable, rejected, under_floor, standings } = take piles
+  ranked = standings.size
+  matches = @best_matches(standings, edit pair, candidates, query, proof_only(target))
   beyond_limit = ranked - matches.size
   SearchResult { skipped, incomparable, rejected, under_floor, beyond_limit, matches }
 }
@@ -137,6 +131,40 @@ inline fn Piles.add(edit self, take verdict: Verdict) {
   }
 }
 
+// Makes matches of the best standings, as many as the limit allows.
+fn Scale.best_matches(
+  self,
+  take standings: List<Standing>,
+  edit pair: Pair,
+  candidates: [R],
+  query: Query,
+  target: ProofOnly<R>,
+) -> List<Match> fails BadValue {
+  require pair.values.size == @fields.size
+  claim if succeeds { result.size <= old standings.size }  // Guards need this as a short claim.
+
+  // This isn't a `proved require`, which a caller's release would have to prove again.
+  spec is_ready =
+    @has_target(old pair, target) and @are_standings_of(old standings, target, candidates, query)
+  claim if is_ready { succeeds and @are_best_of(result, target, candidates, query) }
+
+  keep_best(edit standings, query.limit else standings.size)
+  matches = @matches_for(standings, edit pair, candidates, target)
+  prove if is_ready { @are_best_of(matches, target, candidates, query) } by {
+    best_standings_give_best_matches(
+      self,
+      target,
+      candidates,
+      query,
+      old standings,
+      standings,
+      matches,
+    )
+  }
+
+  matches
+}
+
 spec fn Scale.is_sieve_for(self, sieve: Sieve, query: Query) -> Bool {
   @are_field_positions_of(sieve.field_positions, query.conditions)
     and (every position: Int { sieve.skip.has(position) == query.skip.has(position) })
@@ -197,6 +225,20 @@ spec fn Scale.describes_piles(
     }
 }
 
+// There's a standing for each candidate that gets through, in the candidates' order.
+spec fn Scale.are_standings_of(
+  self,
+  standings: [Standing],
+  target: R,
+  candidates: [R],
+  query: Query,
+) -> Bool {
+  are_at(standings, positions_with(:ranked, @fates_of(target, candidates, query)))
+    and every standing in standings {
+      @describes_standing(standing, target, candidates, query.order)
+    }
+}
+
 // What keep_best says of the standings is true of their candidates and their matches.
 proof fn best_standings_give_best_matches<R>(
   scale: Scale<R>,
@@ -210,11 +252,7 @@ proof fn best_standings_give_best_matches<R>(
   spec fates = scale.fates_of(target, candidates, query)
   spec order = query.order
 
-  require are_at(all, positions_with(:ranked, fates))
-  require every standing in all {
-    scale.describes_standing(standing, target, candidates, order)
-  }
-
+  require scale.are_standings_of(all, target, candidates, query)
   require kept.size == min(query.limit else all.size, all.size), are_first_among(kept, all)
   require every best in kept {
     any standing in all { identical(standing, best) }

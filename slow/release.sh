@@ -137,3 +137,8 @@ yes '1 0 [1, 0] [1]' | head -n 8 | diff - records/printed
 # The package has to leave that release nothing to prove, since a proof that's found for these types
 # may not be for others. So only the program's own claim is counted.
 grep -q '^Proved  *1 claim' records/report || { cat records/report; exit 1; }
+
+# That count leaves out the claims on a type. Proving those again shows only in the lines that say
+# what a long search is for, so this proves the program afresh.
+(cd records && stet prove --fresh > proving 2>&1) || { cat records/proving; exit 1; }
+if grep 'deps/vendor.likeness.*in the code it calls' records/proving; then exit 1; fi
