@@ -169,7 +169,7 @@ pub fn Scale.compare(self, target: R, other: R) -> Comparison fails BadValue {
   // This is short enough to prove a caller's guards.
   claim if succeeds { result.parts.size == @fields.size }
 
-  // The rest put NOTES.md's rules plainly, so that a slip in the formulas above can't break them.
+  // The rest put NOTES.md's rules plainly, which would show up a slip in those formulas.
   claim if succeeds and result.score is some(score) { 0.0 <= score <= 1.0 }
 
   // A gap in either record is reported, and earns nothing.

@@ -72,6 +72,7 @@ fn Scale.matches_for(
 
   var matches = List<Match>()
   for at, standing in standings {
+    // The matches are right for the standings so far.
     invariant if are_ready {
       @has_target(pair, target) and @are_matches_for(matches, standings[..at], target, candidates)
     }
